@@ -1,0 +1,83 @@
+// A scaled sounding, and the text that the ionosonde writes it as:
+//
+//     time 2027-01-07T09:15:00Z
+//     foE  2.85
+//     foF2 6.425
+//     MUF  9.8
+import time
+
+// No ionosonde sounds above VHF, so a larger number is in the wrong unit, or is a scaler's mark for
+// "no value", such as 999.9.
+pub type Kilohertz = Int where 1 <= it <= 300_000
+
+type Megahertz = Decimal(3)
+
+pub data Sounding { taken: Moment, fo_e: Kilohertz, fo_f2: Kilohertz, muf: Kilohertz }
+
+pub table Field | label: Str {
+  taken         | "time"
+  fo_e          | "foE"
+  fo_f2         | "foF2"
+  muf           | "MUF"
+}
+
+pub type Malformed = cut_off | missing(Field) | repeated(Field) | bad_time | bad_frequency(Field)
+
+pub Malformed is Shown {
+  fn text(self) -> LogLine {
+    match self {
+      :cut_off => "it doesn't end with a line break, so it may be cut off"
+      :missing(field) => "it has no {field.label} line"
+      :repeated(field) => "it has more than one {field.label} line"
+      :bad_time => "its time isn't written like 2027-01-07T09:15:00Z"
+      :bad_frequency(field) => "its {field.label} isn't 0.001 to 300 MHz, in at most three places"
+    }
+  }
+}
+
+// Whether the rest of the file, if it's still to come, could mend this.
+pub fn Malformed.may_be_unfinished(self) -> Bool { self is :cut_off | :missing(_) }
+
+// Lines that begin with any other word are skipped, since a sounder scales more than we need.
+pub fn parse(contents: [u8]) -> Sounding {
+  // Without this, the first half of "MUF 19.8" would be read as 1 MHz.
+  if not contents.ends_with("\n") { fail Malformed.cut_off }
+
+  text = contents.utf8_lossy()
+  lines = text.trim_prefix("\u{FEFF}").lines()
+  Sounding {
+    taken: read_time(lines),
+    fo_e: read_frequency(lines, :fo_e),
+    fo_f2: read_frequency(lines, :fo_f2),
+    muf: read_frequency(lines, :muf),
+  }
+}
+
+fn value_of(lines: [Str], field: Field) -> Text {
+  matching = lines.filter(line => line.words().first() == field.label)
+  line = matching.first() else fail Malformed.missing(field)
+  if matching.size > 1 { fail Malformed.repeated(field) }
+  line.trim().trim_prefix(field.label).trim()
+}
+
+// A fraction of a second is dropped.
+fn read_time(lines: [Str]) -> Moment {
+  exact = time.parse(value_of(lines, :taken)) else fail Malformed.bad_time
+  time.UnixSeconds.of(exact).moment()
+}
+
+fn read_frequency(lines: [Str], field: Field) -> Kilohertz {
+  megahertz = Megahertz.read(value_of(lines, field)) else fail Malformed.bad_frequency(field)
+  Kilohertz.of(megahertz.units) else fail Malformed.bad_frequency(field)
+}
+
+// Returns the lines that `parse` reads back as this sounding.
+pub fn Sounding.file_text(self) -> Text {
+  """
+    time {time.format(@taken)}
+    foE  {Megahertz.units(@fo_e)}
+    foF2 {Megahertz.units(@fo_f2)}
+    MUF  {Megahertz.units(@muf)}
+
+    """
+}
