@@ -1,0 +1,71 @@
+// Decides whether a sounding can be believed, given the last one that was.
+import time
+import ./sounding { Field, Kilohertz, Sounding }
+
+// In kilohertz per minute.
+pub type Rate = Int where it >= 0
+
+// How far the sounder's clock may be ahead of ours. A sounding from the future would pass the rate
+// check easily, and then make every real one look old.
+const clock_tolerance = 5m
+
+pub type Rejection =
+  | from_the_future
+  | not_newer(last_taken: Moment)
+  | too_fast(field: Field, change: Change, limit: Rate)
+
+// How one critical frequency has moved between two soundings.
+pub data Change { from: Kilohertz, to: Kilohertz, elapsed: Duration } where elapsed > 0s
+
+// It's rounded up, so that it's over a whole limit just when the exact rate is.
+fn Change.rate(self) -> Int {
+  ((@to - @from).abs() * 1m.micros()).ceil_div(@elapsed.micros())
+}
+
+pub Rejection is Shown {
+  fn text(self) -> LogLine {
+    match self {
+      :from_the_future => "it's dated in the future"
+      :not_newer(last_taken) =>
+        "it's no newer than the last accepted sounding, of {time.format(last_taken)}"
+      :too_fast(field, change, limit) => "its {field.label} moved from {change.from} to {change.to} kHz in {change.elapsed}, which is {change.rate()} kHz/min, and the limit is {limit}"
+    }
+  }
+}
+
+// The rule in exact arithmetic, with no division: the distance is at most the rate times the time.
+spec fn is_within_rate(from: Int, to: Int, micros: Int, limit: Int) -> Bool {
+  (to - from) * 60_000_000 <= limit * micros and (from - to) * 60_000_000 <= limit * micros
+}
+
+pub spec fn is_believable(next: Sounding, last: Sounding?, limit: Rate, now: Moment) -> Bool {
+  if next.taken.micros() - now.micros() > 300_000_000 { return false }
+  previous = last else return true
+  micros = next.taken.micros() - previous.taken.micros()
+  micros > 0
+    and is_within_rate(previous.fo_e, next.fo_e, micros, limit)
+    and is_within_rate(previous.fo_f2, next.fo_f2, micros, limit)
+}
+
+// Returns why `next` has to be set aside, or none if it's accepted. `last` is the last accepted
+// sounding.
+pub fn rejection(next: Sounding, last: Sounding?, limit: Rate, now: Moment) -> Rejection? {
+  claim (result is none) == is_believable(next, last, limit, now)
+
+  // A steady ionosphere never costs the net a fresh plan, whatever the limit.
+  claim if last is some(steady) and steady.fo_e == next.fo_e and steady.fo_f2 == next.fo_f2 {
+    if steady.taken < next.taken <= now { result is none }
+  }
+
+  if next.taken - now > clock_tolerance { return :from_the_future }
+  previous = try last
+  if next.taken <= previous.taken { return :not_newer(previous.taken) }
+
+  elapsed = next.taken - previous.taken
+  too_fast(:fo_f2, Change { from: previous.fo_f2, to: next.fo_f2, elapsed }, limit)
+    else too_fast(:fo_e, Change { from: previous.fo_e, to: next.fo_e, elapsed }, limit)
+}
+
+fn too_fast(field: Field, change: Change, limit: Rate) -> Rejection? {
+  if change.rate() > limit { :too_fast(field, change, limit) } else { none }
+}
