@@ -1,0 +1,35 @@
+// What the net has chosen: its licensed channels and its limits.
+import json { Json }
+import time
+import ./screening { Rate }
+
+// In kilohertz. It has a decimal place for channels such as 5330.5.
+pub type Frequency = Decimal(1) where it > 0
+
+pub type Percent = Int where 1 <= it <= 100
+pub type EndHour = Int where 0 <= it <= 24
+
+// The hours are UTC, and run past midnight if `to_hour` is the smaller.
+pub data Channel { khz: Frequency, from_hour: time.Hour = 0, to_hour: EndHour = 24 }
+  where from_hour != to_hour, "from_hour and to_hour can't be the same"
+
+pub type Channels = List<Channel> where not it.is_empty(), "needs at least one channel"
+
+pub data Config {
+  channels: Channels,
+  max_rate_khz_per_minute: Rate,
+  working_percent_of_muf: Percent = 85,
+}
+
+pub Config is Json
+
+pub fn Channel.is_licensed_at(self, hour: time.Hour) -> Bool {
+  // The hour comes before the end does, counting around the clock from the start.
+  claim result == ((hour - @from_hour).floor_mod(24) <= (@to_hour - 1 - @from_hour).floor_mod(24))
+
+  if @from_hour < @to_hour {
+    @from_hour <= hour < @to_hour
+  } else {
+    hour >= @from_hour or hour < @to_hour
+  }
+}

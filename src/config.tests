@@ -1,0 +1,35 @@
+fn with_channels(channels: Str) -> Config {
+  json.decode_strict<Config>(`{"max_rate_khz_per_minute": 100, "channels": [` + channels + "]}")
+}
+
+fn licensed_hours(channel: Str) -> List<Int> {
+  found = with_channels(channel).channels[0]
+  List.filled_by(24, hour => hour).filter(hour => found.is_licensed_at(hour))
+}
+
+test "the defaults are the whole day, and 85% of the MUF" {
+  expect with_channels(`{"khz": 5330.5}`) == Config {
+    channels: [Channel { khz: 5330.5, from_hour: 0, to_hour: 24 }],
+    max_rate_khz_per_minute: 100,
+    working_percent_of_muf: 85,
+  }
+}
+
+test "a licence includes its first hour but not its last, and may run past midnight" {
+  expect licensed_hours(`{"khz": 3815}`).size == 24
+  expect licensed_hours(`{"khz": 3815, "from_hour": 6, "to_hour": 9}`) == [6, 7, 8]
+  expect licensed_hours(`{"khz": 3815, "from_hour": 22, "to_hour": 2}`) == [0, 1, 22, 23]
+  expect licensed_hours(`{"khz": 3815, "from_hour": 22, "to_hour": 0}`) == [22, 23]
+}
+
+test "a channel list that makes no sense is refused" {
+  channels = each(
+    "",
+    `{"khz": 0}`,
+    `{"khz": 3815.25}`,
+    `{"khz": 3815, "from_hour": 24}`,
+    `{"khz": 3815, "to_hour": 25}`,
+    `{"khz": 3815, "from_hour": 6, "to_hour": 6}`,
+  )
+  expect with_channels(channels) fails json.Error { .. }
+}
