@@ -1,0 +1,57 @@
+// Holds the current plan, and replaces it whenever a sounding is accepted.
+import ./config { Config }
+import ./plan { Plan }
+import ./screening { Rejection }
+import ./sounding { Sounding }
+
+// The last accepted sounding is kept only in the plan, so the two can't disagree.
+pub type Planner { pub readonly net: Config, pub readonly current: Plan? }
+  claim if @current is some(made) { plan.is_right(made, @net) }
+
+// A `repeat` is the last accepted sounding over again.
+pub type Verdict = accepted | repeat | rejected(Rejection)
+
+// `last` is the last sounding that an earlier run accepted.
+pub fn Planner.new(take net: Config, last: Sounding?) -> Planner {
+  claim result.net == old net and result.last_accepted() == last
+
+  current = last.map(basis => Plan.new(net, basis))
+  Planner { net, current }
+}
+
+pub fn Planner.last_accepted(self) -> Sounding? { @current?.sounding }
+
+pub fn Planner.consider(edit self, next: Sounding, now: Moment) -> Verdict {
+  claim (result is :accepted)
+    == screening.is_believable(next, old @last_accepted(), @net.max_rate_khz_per_minute, now)
+  claim (result is :repeat) == (old @last_accepted() == next)
+  claim if result is :accepted {
+    @last_accepted() == next and @net == old @net
+  } else {
+    identical(self, old self)
+  }
+
+  last = @last_accepted()
+  if last == next { return :repeat }
+  if screening.rejection(next, last, @net.max_rate_khz_per_minute, now) is some(reason) {
+    return :rejected(reason)
+  }
+
+  @current = Plan.new(@net, next)
+  :accepted
+}
+
+// The net is never sent to a frequency that it has no licence for, or that's above what the sounder
+// found the ionosphere to reflect. Nor is a backup ever the channel that has just failed.
+pub proof fn does_no_harm(planner: Planner, hour: Int) {
+  require 0 <= hour < 24
+  claim if planner.current is some(made) {
+    block = made.blocks[hour]
+    every picked in [block.primary, block.backup] {
+      if picked is some(khz) {
+        planner.net.channels.any(channel => channel.khz == khz)
+          and khz.units <= made.limit_khz * 10 <= made.sounding.muf * 10
+      }
+    } and (block.backup is none or block.backup != block.primary)
+  }
+}
