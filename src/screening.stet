@@ -1,5 +1,4 @@
 // Decides whether a sounding can be believed, given the last one that was.
-import time
 import ./sounding { Field, Kilohertz, Sounding }
 
 // In kilohertz per minute.
@@ -27,7 +26,7 @@ pub Rejection is Shown {
     match self {
       :from_the_future => "it's dated in the future"
       :not_newer(last_taken) =>
-        "it's no newer than the last accepted sounding, of {time.format(last_taken)}"
+        "it's no newer than the last accepted sounding, of {sounding.time_text(last_taken)}"
       :too_fast(field, change, limit) => "its {field.label} moved from {change.from} to {change.to} kHz in {change.elapsed}, which is {change.rate()} kHz/min, and the limit is {limit}"
     }
   }

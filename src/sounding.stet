@@ -74,10 +74,13 @@ fn read_frequency(lines: [Str], field: Field) -> Kilohertz {
 // Returns the lines that `parse` reads back as this sounding.
 pub fn Sounding.file_text(self) -> Text {
   """
-    time {time.format(@taken)}
+    time {time_text(@taken)}
     foE  {Megahertz.units(@fo_e)}
     foF2 {Megahertz.units(@fo_f2)}
     MUF  {Megahertz.units(@muf)}
 
     """
 }
+
+// A Moment's own text always has a fraction of a second, which would only be noise here.
+pub fn time_text(taken: Moment) -> Text { time.Timestamp.of(taken).format_fixed(0) }
