@@ -1,0 +1,101 @@
+// The folder that the ionosonde writes into. A sounding stays at its top until it has been dealt
+// with, and is then renamed into accepted/ or rejected/. So whatever a crash interrupts is still
+// there for the next run.
+import io
+import system
+import time
+import ./sounding { Malformed, Sounding }
+
+// A sounding is a few lines. This keeps a stray large file from using up the memory at every start.
+const max_file_bytes = 1 << 20
+
+// Linux allows 255, and this leaves room for a number and ".reason".
+const max_name_bytes = 230
+
+pub type DropFolder { pub readonly top: Path }
+
+// A file as it was when it was read.
+pub data Arrival { name: Text, stat: io.Stat, contents: Contents }
+pub type Contents = sounding(Sounding) | malformed(Malformed) | unreadable(system.FsError)
+
+pub fn DropFolder.new(top: Path) -> DropFolder { DropFolder { top } }
+
+// A hidden name is often a copy in progress.
+pub fn is_sounding_name(name: [u8]) -> Bool {
+  name.ends_with(".sounding") and not name.starts_with(".")
+}
+
+// Reads the files that are waiting. They're returned oldest sounding first, whatever their names,
+// so that a backlog is judged as it would have been when it arrived.
+pub fn DropFolder.arrivals(self) -> List<Arrival> {
+  names = io.list_names(@top).filter(name => is_sounding_name(name))
+  var found = names.filter_map(name => @look_at(name))
+  found.sort_by(arrival => match arrival.contents {
+    :sounding(scaled) => scaled.taken
+    :malformed(_) | :unreadable(_) => Moment.epoch()
+  })
+
+  found
+}
+
+// Returns none if it has gone, or isn't a regular file.
+fn DropFolder.look_at(self, name: Str) -> Arrival? {
+  stat = try io.stat_no_follow(@path_of(name))
+  if stat.kind is not :file { return none }
+
+  bytes = io.read(@path_of(name), max_file_bytes) catch e {
+    return match e.reason {
+      :missing => none
+      :canceled => fail e
+      else => Arrival { name, stat, contents: :unreadable(e.reason) }
+    }
+  }
+
+  contents = Contents.sounding(sounding.parse(bytes)) catch reason { :malformed(reason) }
+  Arrival { name, stat, contents }
+}
+
+// Whether the file is still the one that was read. The sounder may reuse a name.
+pub fn DropFolder.still_has(self, arrival: Arrival) -> Bool {
+  io.stat_no_follow(@path_of(arrival.name)) == arrival.stat
+}
+
+pub fn DropFolder.keep(self, arrival: Arrival, today: time.Date) {
+  _ = @move(arrival, free_path("{@top}/accepted/{today}", arrival.name))
+}
+
+// Returns false if the file has gone or changed, so that the reason is no longer about it.
+pub fn DropFolder.set_aside(self, arrival: Arrival, reason: Str, today: time.Date) -> Bool {
+  target = free_path("{@top}/rejected/{today}", arrival.name)
+
+  // The reason comes first, so that a crash can't leave a rejected file without one.
+  reason_file: Path = "{target}.reason"
+  io.save(reason_file, "{reason}\n")
+  was_moved = @move(arrival, target)
+  if not was_moved { io.remove(reason_file) }
+  was_moved
+}
+
+fn DropFolder.move(self, arrival: Arrival, target: Path) -> Bool {
+  if not @still_has(arrival) { return false }
+  io.rename_new(@path_of(arrival.name), target) catch io.Error { reason: :missing, .. } {
+    return false
+  }
+
+  true
+}
+
+fn DropFolder.path_of(self, name: Str) -> Path { "{@top}/{name}" }
+
+// Makes the folder, and returns the first of NAME, NAME.2, NAME.3 and so on that it doesn't have.
+fn free_path(folder: Path, name: Str) -> Path {
+  io.make_folders(folder)
+  stem = name.first_bytes(max_name_bytes)
+  var candidate: Path = "{folder}/{stem}", number = 1
+  while io.stat_no_follow(candidate) is not none {
+    number += 1
+    candidate = "{folder}/{stem}.{number}"
+  }
+
+  candidate
+}

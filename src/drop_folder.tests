@@ -1,0 +1,68 @@
+import file_details
+import system { FakeDisk }
+
+with Fs, Disk, FileInfo, FileControl = FakeDisk.new()
+
+const today = time.Date { year: 2027, month: 1, day: 7 }
+
+fn arrive(name: Str, clock: Str = "09:00") {
+  io.make_folders("drop")
+  io.save("drop/{name}", "time 2027-01-07T{clock}:00Z\nfoE 2.85\nfoF2 6.425\nMUF 9.8\n")
+}
+
+fn folder() -> DropFolder { DropFolder.new("drop") }
+
+fn waiting() -> Text {
+  folder().arrivals().map(arrival => copy arrival.name).join(" ")
+}
+
+test "soundings come in the order that they were taken" {
+  arrive("a.sounding", "09:30")
+  arrive("b.sounding", "09:00")
+  arrive("c.sounding", "09:15")
+  expect waiting() == "b.sounding c.sounding a.sounding"
+}
+
+test "other files, hidden files, folders and links are left alone" {
+  for name in ["a.sounding", "a.png", ".b.sounding", "c.sounding.part"] { arrive(name) }
+  io.make_folders("drop/d.sounding")
+  file_details.make_symlink("a.sounding", "drop/latest.sounding")
+  expect waiting() == "a.sounding"
+}
+
+test "a file that can't be read is listed with the cause" {
+  arrive("a.sounding")
+  io.save("drop/b.sounding", List.filled(max_file_bytes + 1, u8('\n')))
+  Fs.read.answer_next(:failed(:denied))
+  expect folder().arrivals().map(arrival => arrival.contents)
+    == [:unreadable(:denied), :unreadable(:too_large)]
+}
+
+test "a name that's used again replaces nothing" {
+  for clock in ["09:00", "09:15", "09:30"] {
+    arrive("a.sounding", clock)
+    folder().keep(folder().arrivals()[0], today)
+  }
+
+  expect io.list_names("drop/accepted/2027-01-07").join(" ")
+    == "a.sounding a.sounding.2 a.sounding.3"
+  expect waiting() == ""
+}
+
+test "a file is set aside next to its reason, however long its name" {
+  name = "x".repeat(each(1, 246)) + ".sounding"
+  arrive(name)
+  expect folder().set_aside(folder().arrivals()[0], "it's wrong", today)
+  kept = name.first_bytes(max_name_bytes)
+  expect io.read_text("drop/rejected/2027-01-07/{kept}").starts_with("time")
+  expect io.read_text("drop/rejected/2027-01-07/{kept}.reason") == "it's wrong\n"
+}
+
+test "a file that was replaced after it was read stays for its own turn" {
+  arrive("a.sounding")
+  first = folder().arrivals().remove(0)
+  arrive("a.sounding", "09:15")
+  folder().keep(first, today)
+  expect not folder().set_aside(first, "it's wrong", today)
+  expect waiting() == "a.sounding" and io.list_names("drop/rejected/2027-01-07").is_empty()
+}
