@@ -61,17 +61,21 @@ pub fn DropFolder.still_has(self, arrival: Arrival) -> Bool {
 }
 
 pub fn DropFolder.keep(self, arrival: Arrival, today: time.Date) {
-  _ = @move(arrival, free_path("{@top}/accepted/{today}", arrival.name))
+  folder: Path = "{@top}/accepted/{today}"
+  io.make_folders(folder)
+  _ = @move(arrival, "{folder}/{free_name(folder, arrival.name)}")
 }
 
 // Returns false if the file has gone or changed, so that the reason is no longer about it.
 pub fn DropFolder.set_aside(self, arrival: Arrival, reason: Str, today: time.Date) -> Bool {
-  target = free_path("{@top}/rejected/{today}", arrival.name)
+  folder: Path = "{@top}/rejected/{today}"
+  io.make_folders(folder)
+  name = free_name(folder, arrival.name)
 
   // The reason comes first, so that a crash can't leave a rejected file without one.
-  reason_file: Path = "{target}.reason"
+  reason_file: Path = "{folder}/{name}.reason"
   io.save(reason_file, "{reason}\n")
-  was_moved = @move(arrival, target)
+  was_moved = @move(arrival, "{folder}/{name}")
   if not was_moved { io.remove(reason_file) }
   was_moved
 }
@@ -87,14 +91,13 @@ fn DropFolder.move(self, arrival: Arrival, target: Path) -> Bool {
 
 fn DropFolder.path_of(self, name: Str) -> Path { "{@top}/{name}" }
 
-// Makes the folder, and returns the first of NAME, NAME.2, NAME.3 and so on that it doesn't have.
-fn free_path(folder: Path, name: Str) -> Path {
-  io.make_folders(folder)
+// Returns the first of NAME, NAME.2, NAME.3 and so on that the folder doesn't have.
+fn free_name(folder: Path, name: Str) -> Text {
   stem = name.first_bytes(max_name_bytes)
-  var candidate: Path = "{folder}/{stem}", number = 1
-  while io.stat_no_follow(candidate) is not none {
+  var candidate = copy stem, number = 1
+  while io.stat_no_follow("{folder}/{candidate}") is not none {
     number += 1
-    candidate = "{folder}/{stem}.{number}"
+    candidate = "{stem}.{number}"
   }
 
   candidate

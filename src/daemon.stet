@@ -1,0 +1,120 @@
+// The loop that watches the drop folder, and acts on each verdict.
+import file_watch
+import logging
+import tasks
+import time
+import ./config { Config }
+import ./drop_folder { Arrival, DropFolder }
+import ./plan
+import ./plan_file
+import ./planner { Planner }
+import ./sounding { Sounding }
+
+// A network share reports no changes that another machine makes, so it's also listed this often.
+const poll_interval = 10s
+
+pub data FolderGone {}
+
+pub FolderGone is Shown {
+  fn text(self) -> LogLine { "the drop folder was moved or removed" }
+}
+
+type Daemon { folder: DropFolder, plan_path: Path, planner: Planner }
+
+// Runs until the task is canceled, or fails. It's always safe to run again.
+pub fn run(net: Config, folder: DropFolder, plan_path: Path) {
+  claim before plan_file.save(_, made) { plan.is_right(made, net) }
+
+  // The watch begins before the first listing, so that no file can arrive unseen between the two.
+  var watch = file_watch.watch_tree_filtered(folder.top, [], is_ignored)
+  var daemon = Daemon {
+    folder,
+    plan_path,
+    planner: Planner.new(net, plan_file.last_accepted(plan_path)),
+  }
+
+  // The licensed list may have changed since the last run.
+  daemon.publish()
+  logging.info("watching for *.sounding files", [("folder", "{folder.top.display()}")])
+
+  // A change only wakes the loop, which then looks at the whole folder. So lost events do no harm.
+  while not tasks.is_canceled() {
+    for arrival in folder.arrivals() {
+      if tasks.is_canceled() { return }
+      tasks.uncanceled(forever, () => daemon.handle(arrival))
+    }
+
+    changes = tasks.limit_waits(poll_interval, () => watch.next_skipping(is_ignored)) else continue
+    if changes.any(change => change.kind is :watch_ended) { fail FolderGone {} }
+  }
+}
+
+fn is_ignored(name: [u8], is_folder: Bool) -> Bool {
+  is_folder or not drop_folder.is_sounding_name(name)
+}
+
+fn Daemon.handle(edit self, arrival: Arrival) {
+  if not @folder.still_has(arrival) { return }
+  match arrival.contents {
+    :sounding(next) => @judge(arrival, next)
+    :malformed(reason) => @reject(arrival, "{reason}")
+    :unreadable(cause) => @reject(arrival, "it can't be read: {cause}")
+  }
+}
+
+fn Daemon.judge(edit self, arrival: Arrival, next: Sounding) {
+  // The plan file is only written for a sounding that has just been accepted.
+  claim before plan_file.save(_, made) {
+    last Planner.consider returned :accepted and made.sounding == next
+  }
+
+  // A new sounding leaves the top of the folder only once its plan is saved.
+  claim before DropFolder.keep(_, _, _) {
+    plan_file.save returned _ or Planner.consider returned :repeat
+  }
+
+  match @planner.consider(next, Clock.now()) {
+    :accepted => {
+      log_accepted(arrival.name, next)
+      @publish()
+      @folder.keep(arrival, today())
+    }
+    // Either the sounder sent it twice, or a crash came between saving its plan and moving it.
+    :repeat => {
+      logging.info("already accepted", [("file", "{arrival.name}")])
+      @folder.keep(arrival, today())
+    }
+    :rejected(reason) => @reject(arrival, "{reason}")
+  }
+}
+
+fn Daemon.reject(self, arrival: Arrival, reason: Str) {
+  if @folder.set_aside(arrival, reason, today()) {
+    logging.warn("rejected", [("file", "{arrival.name}"), ("reason", "{reason}")])
+  }
+}
+
+fn Daemon.publish(self) {
+  made = @planner.current else return
+  plan_file.save(@plan_path, made)
+
+  // An hour without a primary or a backup is something that the net should hear about.
+  is_complete = made.blocks.all(block => block.backup is not none)
+  logging.log(
+    if is_complete { :info } else { :warn },
+    "replanned",
+    fields: [("channels", "{plan_file.summary(made)}")],
+    numbers: [("limit_khz", made.limit_khz)],
+  )
+}
+
+fn log_accepted(name: Str, next: Sounding) {
+  logging.log(
+    :info,
+    "accepted",
+    fields: [("file", "{name}"), ("taken", "{sounding.time_text(next.taken)}")],
+    numbers: [("foE_khz", next.fo_e), ("foF2_khz", next.fo_f2), ("muf_khz", next.muf)],
+  )
+}
+
+fn today() -> time.Date { time.date(Clock.now()) }
