@@ -5,12 +5,14 @@ import tasks
 import time
 import ./config { Config }
 import ./drop_folder { Arrival, DropFolder }
+import ./patience { Patience }
 import ./plan
 import ./plan_file
 import ./planner { Planner }
 import ./sounding { Sounding }
 
-// A network share reports no changes that another machine makes, so it's also listed this often.
+// A network share reports no changes that another machine makes, and nothing reports that a file
+// has stopped growing. So the folder is also listed this often.
 const poll_interval = 10s
 
 pub data FolderGone {}
@@ -19,7 +21,7 @@ pub FolderGone is Shown {
   fn text(self) -> LogLine { "the drop folder was moved or removed" }
 }
 
-type Daemon { folder: DropFolder, plan_path: Path, planner: Planner }
+type Daemon { folder: DropFolder, plan_path: Path, planner: Planner, patience: Patience }
 
 // Runs until the task is canceled, or fails. It's always safe to run again.
 pub fn run(net: Config, folder: DropFolder, plan_path: Path) {
@@ -31,6 +33,7 @@ pub fn run(net: Config, folder: DropFolder, plan_path: Path) {
     folder,
     plan_path,
     planner: Planner.new(net, plan_file.last_accepted(plan_path)),
+    patience: Patience.new(),
   }
 
   // The licensed list may have changed since the last run.
@@ -39,7 +42,9 @@ pub fn run(net: Config, folder: DropFolder, plan_path: Path) {
 
   // A change only wakes the loop, which then looks at the whole folder. So lost events do no harm.
   while not tasks.is_canceled() {
-    for arrival in folder.arrivals() {
+    arrivals = folder.arrivals()
+    daemon.patience.forget_all_but(Set.of(arrivals.map(arrival => copy arrival.name)))
+    for arrival in arrivals {
       if tasks.is_canceled() { return }
       tasks.uncanceled(forever, () => daemon.handle(arrival))
     }
@@ -57,9 +62,16 @@ fn Daemon.handle(edit self, arrival: Arrival) {
   if not @folder.still_has(arrival) { return }
   match arrival.contents {
     :sounding(next) => @judge(arrival, next)
+    :malformed(reason) if reason.may_be_unfinished() => @reject_if_abandoned(arrival, "{reason}")
     :malformed(reason) => @reject(arrival, "{reason}")
-    :unreadable(cause) => @reject(arrival, "it can't be read: {cause}")
+    // The writer may only make it readable at the end.
+    :unreadable(cause) => @reject_if_abandoned(arrival, "it can't be read: {cause}")
   }
+}
+
+fn Daemon.reject_if_abandoned(edit self, arrival: Arrival, reason: Str) {
+  has_stalled = @patience.has_run_out(arrival.name, arrival.stat, Clock.monotonic())
+  if has_stalled and not @folder.is_known_to_be_open(arrival) { @reject(arrival, reason) }
 }
 
 fn Daemon.judge(edit self, arrival: Arrival, next: Sounding) {

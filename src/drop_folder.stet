@@ -60,6 +60,11 @@ pub fn DropFolder.still_has(self, arrival: Arrival) -> Bool {
   io.stat_no_follow(@path_of(arrival.name)) == arrival.stat
 }
 
+// Whether a program has the file open for writing. Linux only tells that to its owner and to root.
+pub fn DropFolder.is_known_to_be_open(self, arrival: Arrival) -> Bool {
+  io.is_open_for_writing(@path_of(arrival.name)) == true
+}
+
 pub fn DropFolder.keep(self, arrival: Arrival, today: time.Date) {
   folder: Path = "{@top}/accepted/{today}"
   io.make_folders(folder)

@@ -100,6 +100,64 @@ test "a malformed, late or postdated file is set aside, and a repeat isn't" with
   })
 }
 
+test "a file that's written a byte at a time is read only when it's whole" with scenarios {
+  with_machine(() => {
+    process = start_watching()
+    whole = scaled("09:00", muf: "19.8")
+    for size in 0..whole.size {
+      deliver("a", whole[..size])
+      wait(5s)
+      expect has("drop", "a") and planned() is none
+    }
+
+    deliver("a", whole)
+    expect has(accepted, "a") and planned() == "7195 5357"
+    stop(process)
+  })
+}
+
+test "an abandoned file is set aside after a minute, and holds up no others" with scenarios {
+  with_machine(() => {
+    process = start_watching()
+    deliver("a", scaled("09:00").trim())
+    deliver("b", scaled("09:15"))
+    expect has(accepted, "b")
+
+    wait(55s)
+    expect has("drop", "a")
+    wait(15s)
+    expect reason_for("a") == "it doesn't end with a line break, so it may be cut off\n"
+    stop(process)
+  })
+}
+
+test "a writer that keeps its file open may pause for as long as it likes" with scenarios {
+  with_machine(() => {
+    process = start_watching()
+    main_host().run_function(() => {
+      file = io.open_to_write("drop/a.sounding")
+      file.add(scaled("09:00")[..30])
+      wait(5m)
+      file.add(scaled("09:00")[30..])
+    })
+
+    wait(1s)
+    expect has(accepted, "a") and planned() == "7195 5357"
+    stop(process)
+  })
+}
+
+test "a file that can't be read is set aside in the end" with scenarios {
+  with_machine(() => {
+    process = start_watching()
+    deliver("a", scaled("09:00") + "\n".repeat(1 << 20))
+    wait(70s)
+    expect reason_for("a") is some(reason) and reason.starts_with("it can't be read: ")
+    expect planned() is none
+    stop(process)
+  })
+}
+
 test "a restart remembers the last accepted sounding, and takes up a new licence" with scenarios {
   with_machine(() => {
     first = start_watching()

@@ -55,6 +55,13 @@ mkfifo drop/pipe.sounding
 scaled 09:45 3.0 5.0 > "$(printf 'drop/\377.sounding')"
 eventually is_planned 3815 none
 
+# It waits for the rest of a file, even one that's closed in the middle of a number.
+printf 'time 2020-06-01T10:00:00Z\nfoE 3.0\nfoF2 3.0\nMUF 1' > drop/d.sounding
+sleep 0.5
+is_planned 3815 none || fail "half of a file was read"
+printf '9.8\n' >> drop/d.sounding
+eventually is_planned 7195 5357
+
 timeout 5 "$PROGRAM" --config net.json --drop drop --plan other.txt 2> second || true
 grep -q 'another replanner' second || fail "a second copy started"
 
