@@ -38,17 +38,12 @@ pub fn run(net: Config, folder: DropFolder, plan_path: Path) {
 
   // The licensed list may have changed since the last run.
   daemon.publish()
+  folder.sync_last_moves()
   logging.info("watching for *.sounding files", [("folder", "{folder.top.display()}")])
 
   // A change only wakes the loop, which then looks at the whole folder. So lost events do no harm.
   while not tasks.is_canceled() {
-    arrivals = folder.arrivals()
-    daemon.patience.forget_all_but(Set.of(arrivals.map(arrival => copy arrival.name)))
-    for arrival in arrivals {
-      if tasks.is_canceled() { return }
-      tasks.uncanceled(forever, () => daemon.handle(arrival))
-    }
-
+    daemon.handle_arrivals()
     changes = tasks.limit_waits(poll_interval, () => watch.next_skipping(is_ignored)) else continue
     if changes.any(change => change.kind is :watch_ended) { fail FolderGone {} }
   }
@@ -56,6 +51,18 @@ pub fn run(net: Config, folder: DropFolder, plan_path: Path) {
 
 fn is_ignored(name: [u8], is_folder: Bool) -> Bool {
   is_folder or not drop_folder.is_sounding_name(name)
+}
+
+fn Daemon.handle_arrivals(edit self) {
+  arrivals = @folder.arrivals()
+  @patience.forget_all_but(Set.of(arrivals.map(arrival => copy arrival.name)))
+  for arrival in arrivals {
+    if tasks.is_canceled() { return }
+    tasks.uncanceled(forever, () => @handle(arrival))
+
+    // It may be the oldest sounding, so the others wait until it's read or given up on.
+    if arrival.met_disk_trouble() and @folder.still_has(arrival) { return }
+  }
 }
 
 fn Daemon.handle(edit self, arrival: Arrival) {

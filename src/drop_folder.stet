@@ -18,7 +18,28 @@ pub type DropFolder { pub readonly top: Path }
 pub data Arrival { name: Text, stat: io.Stat, contents: Contents }
 pub type Contents = sounding(Sounding) | malformed(Malformed) | unreadable(system.FsError)
 
+// Whether the machine was at fault and not the file, so that another try may well work.
+pub fn Arrival.met_disk_trouble(self) -> Bool {
+  @contents is :unreadable(cause) and cause is not :denied | :too_large | :changed
+}
+
 pub fn DropFolder.new(top: Path) -> DropFolder { DropFolder { top } }
+
+// An earlier run may have ended between a move and its sync. A power cut could then bring the file
+// back long after its turn, to be judged again.
+pub fn DropFolder.sync_last_moves(self) {
+  for name in ["accepted", "rejected"] {
+    archive: Path = "{@top}/{name}"
+    names = io.list_names(archive) catch io.Error { reason: :missing, .. } { continue }
+    if names.last_where(day => time.Date.parse(day) is not none) is some(latest) {
+      io.sync("{archive}/{latest}")
+    }
+
+    io.sync(archive)
+  }
+
+  io.sync(@top)
+}
 
 // A hidden name is often a copy in progress.
 pub fn is_sounding_name(name: [u8]) -> Bool {
@@ -26,13 +47,14 @@ pub fn is_sounding_name(name: [u8]) -> Bool {
 }
 
 // Reads the files that are waiting. They're returned oldest sounding first, whatever their names,
-// so that a backlog is judged as it would have been when it arrived.
+// so that a backlog is judged as it would have been when it arrived. Those with no sounding are
+// ahead of them all.
 pub fn DropFolder.arrivals(self) -> List<Arrival> {
   names = io.list_names(@top).filter(name => is_sounding_name(name))
   var found = names.filter_map(name => @look_at(name))
   found.sort_by(arrival => match arrival.contents {
-    :sounding(scaled) => scaled.taken
-    :malformed(_) | :unreadable(_) => Moment.epoch()
+    :sounding(scaled) => scaled.taken.seconds()
+    :malformed(_) | :unreadable(_) => Int.min_value()
   })
 
   found
@@ -68,14 +90,14 @@ pub fn DropFolder.is_known_to_be_open(self, arrival: Arrival) -> Bool {
 pub fn DropFolder.keep(self, arrival: Arrival, today: time.Date) {
   folder: Path = "{@top}/accepted/{today}"
   io.make_folders(folder)
-  _ = @move(arrival, "{folder}/{free_name(folder, arrival.name)}")
+  _ = @move(arrival, "{folder}/{name_in(folder, arrival)}")
 }
 
 // Returns false if the file has gone or changed, so that the reason is no longer about it.
 pub fn DropFolder.set_aside(self, arrival: Arrival, reason: Str, today: time.Date) -> Bool {
   folder: Path = "{@top}/rejected/{today}"
   io.make_folders(folder)
-  name = free_name(folder, arrival.name)
+  name = name_in(folder, arrival)
 
   // The reason comes first, so that a crash can't leave a rejected file without one.
   reason_file: Path = "{folder}/{name}.reason"
@@ -87,6 +109,14 @@ pub fn DropFolder.set_aside(self, arrival: Arrival, reason: Str, today: time.Dat
 
 fn DropFolder.move(self, arrival: Arrival, target: Path) -> Bool {
   if not @still_has(arrival) { return false }
+
+  // A power cut in the middle of a rename can leave the file under both names.
+  if io.stat_no_follow(target) == arrival.stat {
+    io.sync_parent(target)
+    io.remove(@path_of(arrival.name))
+    return true
+  }
+
   io.rename_new(@path_of(arrival.name), target) catch io.Error { reason: :missing, .. } {
     return false
   }
@@ -96,11 +126,11 @@ fn DropFolder.move(self, arrival: Arrival, target: Path) -> Bool {
 
 fn DropFolder.path_of(self, name: Str) -> Path { "{@top}/{name}" }
 
-// Returns the first of NAME, NAME.2, NAME.3 and so on that the folder doesn't have.
-fn free_name(folder: Path, name: Str) -> Text {
-  stem = name.first_bytes(max_name_bytes)
+// Returns the first of NAME, NAME.2, NAME.3 and so on that no other file in the folder has.
+fn name_in(folder: Path, arrival: Arrival) -> Text {
+  stem = arrival.name.first_bytes(max_name_bytes)
   var candidate = copy stem, number = 1
-  while io.stat_no_follow("{folder}/{candidate}") is not none {
+  while io.stat_no_follow("{folder}/{candidate}") is some(holder) and holder != arrival.stat {
     number += 1
     candidate = "{stem}.{number}"
   }

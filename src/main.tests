@@ -1,8 +1,9 @@
 // These tests run the real main on a simulated machine.
 import server/scenarios {
-  CommandResult, HostProcess, becomes_true, main_host, move_clock, read_file, run_command,
-  start_command, wait, write_file,
+  CommandResult, HostProcess, becomes_true, main_host, move_clock, power_loss, set_disk_fault,
+  read_file, run_command, start_command, wait, write_file,
 }
+import system
 import time
 
 const command = "--config net.json --drop drop --plan plan.txt"
@@ -32,8 +33,8 @@ fn stop(process: HostProcess) {
   expect process.wait_for_exit(1s) == 0
 }
 
-fn scaled(clock: Str, fo_f2: Str = "6.0", muf: Str = "9.0") -> Text {
-  "time 2027-01-07T{clock}:00Z\nfoE 3.0\nfoF2 {fo_f2}\nMUF {muf}\n"
+fn scaled(clock: Str, fo_f2: Str = "6.0", muf: Str = "9.0", fo_e: Str = "3.0") -> Text {
+  "time 2027-01-07T{clock}:00Z\nfoE {fo_e}\nfoF2 {fo_f2}\nMUF {muf}\n"
 }
 
 // Writes a file, and waits for less time than polling would need to find it.
@@ -195,5 +196,106 @@ test "it doesn't start on a bad config, a missing folder or a file that isn't a 
     write_file("net.json", net_json.replace("100", "-1"))
     refusal = run_command(command)
     expect refusal.exit_code == 2 and refusal.stderr.contains("max_rate_khz_per_minute")
+  })
+}
+
+fn archived(folder: Str) -> Text {
+  names = main_host().run_function(() => io.list_names(system.any_path(folder)))
+  names.filter(name => not name.starts_with(".")).join(" ")
+}
+
+test "whatever fails, a restart ends with the same verdicts and the same plan" with scenarios {
+  with_machine(() => {
+    first = start_watching()
+    deliver("a", scaled("09:00"))
+    stop(first)
+    old_plan = read_file("plan.txt")
+
+    // d is within the rate of b, but not of c.
+    deliver("b", scaled("09:15", fo_f2: "4.5", muf: "7.0"))
+    deliver("c", scaled("09:16", fo_f2: "9.0"))
+    deliver("d", scaled("09:30", fo_f2: "3.0", muf: "5.0"))
+    simulate(() => {
+      process = start_command(command)
+      wait(2s)
+      process.signal(:term)
+      _ = process.wait_for_exit(1m)
+    })
+
+    // Even before the restart, the plan is whole, and fits the sounding that it names.
+    plan_text = read_file("plan.txt") else panic("the plan is gone")
+    expect plan_text == old_plan
+      or (plan_text.contains("MUF  7.000") and planned() == "5357 3815")
+      or (plan_text.contains("MUF  5.000") and planned() == "3815 none")
+
+    last = start_watching()
+    wait(1s)
+    stop(last)
+    power_loss()
+    expect planned() == "3815 none"
+    expect archived(accepted) == "a.sounding b.sounding d.sounding"
+    expect archived(rejected) == "c.sounding c.sounding.reason"
+    expect reason_for("c") is some(reason)
+      and reason.starts_with("its foF2 moved from 4500 to 9000")
+  })
+}
+
+test "a full disk stops it, and the sounding waits for the next run" with scenarios {
+  with_machine(() => {
+    first = start_watching()
+    deliver("a", scaled("09:00"))
+    stop(first)
+
+    deliver("b", scaled("09:15", muf: "5.0"))
+    set_disk_fault(:full)
+    expect run_command(command).exit_code == 1
+    expect has("drop", "b") and planned() == "7195 5357"
+
+    set_disk_fault(:ok)
+    second = start_watching()
+    wait(1s)
+    expect has(accepted, "b") and planned() == "3815 none"
+    stop(second)
+  })
+}
+
+// The frequencies are on a coarse grid, so that changes often equal the limit of 100 kHz a minute.
+type Notch = Int where 1 <= it <= 6
+type Gap = Int where 0 <= it <= 2
+data Step { gap: Gap, fo_e: Notch, fo_f2: Notch, muf: Notch, restarts: Bool }
+type Steps = List<Step> where it.size <= 12
+
+test "it matches a simple model, with or without restarts" (steps: Steps) with scenarios {
+  set_time_limit(120s)
+  with_machine(() => {
+    var process = start_watching()
+    var minute = 0, last: (Int, Step)? = none
+    for index, step in steps {
+      if step.restarts {
+        stop(process)
+        process = start_watching()
+      }
+
+      minute += 10 * step.gap
+      clock = "{(minute / 60).zero_pad(2)}:{(minute % 60).zero_pad(2)}"
+      deliver("{index}", scaled(clock, "{step.fo_f2}", "{2 * step.muf}", "{step.fo_e}"))
+
+      is_kept = match last {
+        none => true
+        some((then, was)) => {
+          moved = 1000 * max((step.fo_e - was.fo_e).abs(), (step.fo_f2 - was.fo_f2).abs())
+          moved <= 100 * (minute - then) and (minute > then or step.muf == was.muf)
+        }
+      }
+
+      if is_kept { last = (minute, step) }
+      expect has(accepted, "{index}") == is_kept and has(rejected, "{index}") == not is_kept
+
+      (_, basis) = last else panic("the first sounding is accepted")
+      usable = [7195, 5357, 3815].filter(khz => khz <= 1700 * basis.muf).map(khz => "{khz}")
+      expect planned() == (usable + ["none", "none"])[..2].join(" ")
+    }
+
+    stop(process)
   })
 }
