@@ -1,0 +1,69 @@
+#!/usr/bin/env python3
+"""Starts the built program on a backlog of soundings, and checks every verdict and the plan.
+
+The backlog is a month long, or as many days as the first argument says.
+"""
+import datetime
+import json
+import math
+import os
+import pathlib
+import random
+import subprocess
+import sys
+import time
+
+RATE = 60
+CHANNELS = [1995, 3815, 3965, 5357, 7195, 7268, 10200, 14265]
+
+days = int(sys.argv[1]) if len(sys.argv) > 1 else 30
+rng = random.Random(1)
+drop = pathlib.Path("drop")
+drop.mkdir()
+config = {"max_rate_khz_per_minute": RATE, "channels": [{"khz": khz} for khz in CHANNELS]}
+pathlib.Path("net.json").write_text(json.dumps(config))
+
+expected = {"accepted": set(), "rejected": set()}
+last = None
+for minute in range(0, days * 24 * 60, 15):
+    daylight = math.sin(minute / 1440 * 2 * math.pi)
+    fo_e = round(2000 + 1400 * daylight)
+    fo_f2 = round(5500 + 2500 * daylight) + rng.randint(-400, 400)
+    if minute > 0 and rng.random() < 0.05:
+        fo_f2 *= 2  # a scaling error
+    muf = fo_f2 * 3 // 2
+
+    # The names say nothing about the order.
+    name = f"{rng.getrandbits(64):016x}.sounding"
+    taken = datetime.datetime(2020, 1, 1) + datetime.timedelta(minutes=minute)
+    (drop / name).write_text(
+        f"time {taken.isoformat()}Z\nfoE {fo_e / 1000}\nfoF2 {fo_f2 / 1000}\nMUF {muf / 1000}\n"
+    )
+
+    if last and max(abs(fo_e - last[1]), abs(fo_f2 - last[2])) > RATE * (minute - last[0]):
+        expected["rejected"].add(name)
+    else:
+        expected["accepted"].add(name)
+        last = (minute, fo_e, fo_f2, muf)
+
+began = time.monotonic()
+with open("log", "w") as log:
+    options = ["--config", "net.json", "--drop", "drop", "--plan", "plan.txt"]
+    program = subprocess.Popen([os.environ["PROGRAM"], *options], stderr=log)
+try:
+    while any(drop.glob("*.sounding")):
+        assert program.poll() is None, pathlib.Path("log").read_text()[-500:]
+        assert time.monotonic() - began < 10 * days, "the backlog took too long"
+        time.sleep(0.2)
+finally:
+    program.terminate()
+assert program.wait() == 0
+
+for verdict, names in expected.items():
+    assert {path.name for path in drop.glob(f"{verdict}/*/*.sounding")} == names, verdict
+assert {path.stem for path in drop.glob("rejected/*/*.reason")} == expected["rejected"]
+
+usable = [str(khz) for khz in reversed(CHANNELS) if khz * 100 <= last[3] * 85]
+rows = [line.split()[1:] for line in pathlib.Path("plan.txt").read_text().splitlines()[-24:]]
+assert rows == [usable[:2]] * 24, rows
+print({verdict: len(names) for verdict, names in expected.items()}, f"{time.monotonic() - began:.1f} s")
