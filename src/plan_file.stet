@@ -5,11 +5,16 @@ import ./config { Frequency }
 import ./plan { Plan }
 import ./sounding { Malformed, Sounding }
 
-pub data Damaged { reason: Malformed }
+const heading = "# The last accepted sounding, in MHz\n"
+
+pub type Damaged = not_a_plan | bad_sounding(Malformed)
 
 pub Damaged is Shown {
   fn text(self) -> LogLine {
-    "the plan file doesn't hold the last accepted sounding: {@reason}"
+    match self {
+      :not_a_plan => "--plan names a file that isn't a plan"
+      :bad_sounding(reason) => "the plan file's sounding is damaged: {reason}"
+    }
   }
 }
 
@@ -18,11 +23,14 @@ pub fn save(path: Path, made: Plan) { io.save(path, contents(made)) }
 // Returns none if there's no plan yet.
 pub fn last_accepted(path: Path) -> Sounding? {
   saved = io.read(path) catch io.Error { reason: :missing, .. } { return none }
-  sounding.parse(saved) catch reason { fail Damaged { reason } }
+
+  // Someone's notes may well quote a sounding, and the next save would replace them.
+  if not saved.starts_with(heading) { fail Damaged.not_a_plan }
+  sounding.parse(saved) catch reason { fail Damaged.bad_sounding(reason) }
 }
 
 fn contents(made: Plan) -> Text {
-  var text = "# The last accepted sounding, in MHz\n{made.sounding.file_text()}\n"
+  var text = "{heading}{made.sounding.file_text()}\n"
   text.add("# The channels, in kHz, for a working limit of {made.limit_khz} kHz\n")
   text.add(row("UTC", "primary", "backup"))
   for hour, block in made.blocks {

@@ -58,7 +58,11 @@ test "any plan's sounding and channels can be read back from its file" (
 test "only a missing file means that nothing has been accepted" {
   expect last_accepted("plan") is none
   io.save("plan", "a shopping list\n")
-  expect last_accepted("plan") fails Damaged { .. }
+  expect last_accepted("plan") fails Damaged.not_a_plan
+  io.save("plan", "Notes on a sounding\n{basis.file_text()}")
+  expect last_accepted("plan") fails Damaged.not_a_plan
+  io.save("plan", heading)
+  expect last_accepted("plan") fails Damaged.bad_sounding(:missing(:taken))
   Fs.denied = ["plan"]
   expect last_accepted("plan") fails io.Error { reason: :denied, .. }
 }
