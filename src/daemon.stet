@@ -36,7 +36,8 @@ pub fn run(net: Config, folder: DropFolder, plan_path: Path) {
     patience: Patience.new(),
   }
 
-  // The licensed list may have changed since the last run.
+  // The licensed list may have changed since the last run. And if the plan can't be saved, it's
+  // best found out now, while someone is looking.
   daemon.publish()
   folder.sync_last_moves()
   logging.info("watching for *.sounding files", [("folder", "{folder.top.display()}")])
@@ -87,6 +88,8 @@ fn Daemon.judge(edit self, arrival: Arrival, next: Sounding) {
     last Planner.consider returned :accepted and made.sounding == next
   }
 
+  claim plan_file.save_placeholder never called
+
   // A new sounding leaves the top of the folder only once its plan is saved.
   claim before DropFolder.keep(_, _, _) {
     plan_file.save returned _ or Planner.consider returned :repeat
@@ -114,7 +117,7 @@ fn Daemon.reject(self, arrival: Arrival, reason: Str) {
 }
 
 fn Daemon.publish(self) {
-  made = @planner.current else return
+  made = @planner.current else return plan_file.save_placeholder(@plan_path)
   plan_file.save(@plan_path, made)
 
   // An hour without a primary or a backup is something that the net should hear about.

@@ -48,7 +48,8 @@ fn reason_for(name: Str) -> Text? { read_file("{rejected}/{name}.sounding.reason
 
 // Returns the channels of the plan's last hour, as "primary backup".
 fn planned() -> Text? {
-  text = try read_file("plan.txt")
+  text = read_file("plan.txt") else panic("the plan file is missing")
+  if text == "# No sounding has been accepted yet\n" { return none }
   (try text.lines().last()).words().list()[1..].join(" ")
 }
 
@@ -188,6 +189,7 @@ test "it doesn't start on a bad config, a missing folder or a file that isn't a 
     with scenarios {
   with_machine(() => {
     expect run_command("--config net.json --drop nowhere --plan plan.txt").exit_code == 1
+    expect run_command("--config net.json --drop drop --plan nowhere/plan.txt").exit_code == 1
     expect run_command("--config net.json --drop drop --plan drop/plan.sounding").exit_code == 2
 
     write_file("plan.txt", "a shopping list\n")

@@ -6,6 +6,7 @@ import ./plan { Plan }
 import ./sounding { Malformed, Sounding }
 
 const heading = "# The last accepted sounding, in MHz\n"
+const placeholder = "# No sounding has been accepted yet\n"
 
 pub type Damaged = not_a_plan | bad_sounding(Malformed)
 
@@ -20,9 +21,12 @@ pub Damaged is Shown {
 
 pub fn save(path: Path, made: Plan) { io.save(path, contents(made)) }
 
+pub fn save_placeholder(path: Path) { io.save(path, placeholder) }
+
 // Returns none if there's no plan yet.
 pub fn last_accepted(path: Path) -> Sounding? {
   saved = io.read(path) catch io.Error { reason: :missing, .. } { return none }
+  if saved == placeholder.bytes { return none }
 
   // Someone's notes may well quote a sounding, and the next save would replace them.
   if not saved.starts_with(heading) { fail Damaged.not_a_plan }

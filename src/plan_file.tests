@@ -55,7 +55,9 @@ test "any plan's sounding and channels can be read back from its file" (
   }
 }
 
-test "only a missing file means that nothing has been accepted" {
+test "only a missing file or the placeholder means that nothing has been accepted" {
+  expect last_accepted("plan") is none
+  save_placeholder("plan")
   expect last_accepted("plan") is none
   io.save("plan", "a shopping list\n")
   expect last_accepted("plan") fails Damaged.not_a_plan
