@@ -26,3 +26,21 @@
 6. A half-written file is never taken for a sounding.
 7. No sounding is lost, even by a crash or a power cut. It ends up accepted, or set aside with a
    reason.
+
+## Other rules
+- The rate uses the times inside the soundings, to the second. One limit serves both layers, and the
+  reason names foF2 if both broke it.
+- An hour with no usable channel, or only one, says `none`. A channel is never its own backup.
+- Until a sounding is accepted, the plan file has one line that says so.
+- A plan doesn't expire. If the sounder falls silent, the last plan stays, with its sounding's time.
+- An exact copy of the last accepted sounding goes to `accepted/`, and changes nothing.
+- A file that's incomplete or unreadable is set aside once it has been unchanged for a minute, unless
+  it's known to be open for writing. Other soundings don't wait for it, except after a disk error.
+- A file over 1 MiB counts as unreadable.
+- Hidden files, subfolders, symbolic links and other names in the drop folder are left alone.
+- The folder is also listed every 10 seconds, so a network share works too.
+- DATE is the UTC day that a file was moved. A name that's taken there gets `.2`, `.3` and so on, and
+  one over 230 bytes is cut short. Old files are never deleted.
+- It won't start if the drop folder is missing or has another replanner, or if the plan is inside that
+  folder, can't be saved or would replace a file that isn't a plan. It exits if the folder is moved
+  or removed.
