@@ -1,5 +1,6 @@
 // The loop that watches the drop folder, and acts on each verdict.
 import file_watch
+import io
 import logging
 import tasks
 import time
@@ -29,6 +30,7 @@ pub fn run(net: Config, folder: DropFolder, plan_path: Path) {
 
   // The watch begins before the first listing, so that no file can arrive unseen between the two.
   var watch = file_watch.watch_tree_filtered(folder.top, [], is_ignored)
+  watched = io.stat(folder.top) else fail FolderGone {}
   var daemon = Daemon {
     folder,
     plan_path,
@@ -44,6 +46,11 @@ pub fn run(net: Config, folder: DropFolder, plan_path: Path) {
 
   // A change only wakes the loop, which then looks at the whole folder. So lost events do no harm.
   while not tasks.is_canceled() {
+    // While the lock keeps the folder open, Linux may not report that it was removed or replaced.
+    if not (io.stat(folder.top) is some(found) and found.is_same_file(watched)) {
+      fail FolderGone {}
+    }
+
     daemon.handle_arrivals()
     changes = tasks.limit_waits(poll_interval, () => watch.next_skipping(is_ignored)) else continue
     if changes.any(change => change.kind is :watch_ended) { fail FolderGone {} }

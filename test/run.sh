@@ -72,3 +72,11 @@ start
 mv drop gone
 expect_exit 1
 grep -q 'moved or removed' log || fail "it didn't say why it stopped"
+
+# A new folder of the same name would be neither watched nor locked.
+mkdir drop
+start
+rmdir drop
+mkdir drop
+expect_exit 1
+grep -q 'moved or removed' log || fail "it didn't notice the new folder"
