@@ -14,6 +14,9 @@
    and 1,501 kHz isn't.
 5. **What does the sounder really write?** The spec gives no format, so README.md defines one. It
    needs all three frequencies. A sounder that leaves out foE at night would need a new rule.
+6. **Does the sounder reuse a file name?** If so, it destroys any sounding that's still under that
+   name, as one is while this program is stopped. No program could keep rule 7 for that sounding, so
+   a name for each one is safer. The same goes for a sounder that keeps one file open and rewrites it.
 
 ## Rules that must always hold
 1. Every channel in a plan is on the licensed list.
@@ -26,6 +29,7 @@
 6. A half-written file is never taken for a sounding.
 7. No sounding is lost, even by a crash or a power cut. It ends up accepted, or set aside with a
    reason.
+8. A file in `accepted/` or `rejected/` is the very one that was judged, even if its name is reused.
 
 ## Other rules
 - The rate uses the times inside the soundings, to the second. One limit serves both layers, and the
@@ -37,7 +41,9 @@
 - A file that's incomplete or unreadable is set aside once it has been unchanged for a minute, unless
   it's known to be open for writing. Other soundings don't wait for it, except after a disk error.
 - A file over 1 MiB counts as unreadable.
-- Hidden files, subfolders, symbolic links and other names in the drop folder are left alone.
+- A file is renamed to `.replanner-held.NUMBER.NAME` just before it's judged. One that a crash leaves
+  there takes its turn with the others.
+- Other hidden files, subfolders, symbolic links and other names in the drop folder are left alone.
 - The folder is also listed every 10 seconds, so a network share works too.
 - DATE is the UTC day that a file was moved. A name that's taken there gets `.2`, `.3` and so on, and
   one over 230 bytes is cut short. Old files are never deleted.

@@ -47,6 +47,9 @@ Each file is moved to `accepted/DATE/` or `rejected/DATE/` inside the drop folde
 a `.reason` file beside it. A sounding is also rejected if it's malformed, is no newer than the last
 accepted one, or is dated over five minutes ahead of this machine's clock.
 
+The sounder may use one name every time, and each file still gets its own verdict. But a sounding
+that it overwrites before this program has taken it is gone, so use a new name for each if you can.
+
 The plan file begins with the last accepted sounding, and is all that the program remembers. The very
 first sounding has nothing to be compared with. If a wrong one got in, stop the program, remove the
 plan file and start it again.

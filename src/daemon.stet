@@ -2,10 +2,11 @@
 import file_watch
 import io
 import logging
+import system
 import tasks
 import time
 import ./config { Config }
-import ./drop_folder { Arrival, DropFolder }
+import ./drop_folder { Arrival, DropFolder, Held }
 import ./patience { Patience }
 import ./plan
 import ./plan_file
@@ -58,7 +59,7 @@ pub fn run(net: Config, folder: DropFolder, plan_path: Path) {
 }
 
 fn is_ignored(name: [u8], is_folder: Bool) -> Bool {
-  is_folder or not drop_folder.is_sounding_name(name)
+  is_folder or not drop_folder.is_sounding_name(system.decode_file_name(name))
 }
 
 fn Daemon.handle_arrivals(edit self) {
@@ -66,30 +67,36 @@ fn Daemon.handle_arrivals(edit self) {
   @patience.forget_all_but(Set.of(arrivals.map(arrival => copy arrival.name)))
   for arrival in arrivals {
     if tasks.is_canceled() { return }
-    tasks.uncanceled(forever, () => @handle(arrival))
-
-    // It may be the oldest sounding, so the others wait until it's read or given up on.
-    if arrival.met_disk_trouble() and @folder.still_has(arrival) { return }
+    if tasks.uncanceled(forever, () => @handle(arrival)) is :list_again { return }
   }
 }
 
-fn Daemon.handle(edit self, arrival: Arrival) {
-  if not @folder.still_has(arrival) { return }
-  match arrival.contents {
-    :sounding(next) => @judge(arrival, next)
-    :malformed(reason) if reason.may_be_unfinished() => @reject_if_abandoned(arrival, "{reason}")
-    :malformed(reason) => @reject(arrival, "{reason}")
-    // The writer may only make it readable at the end.
-    :unreadable(cause) => @reject_if_abandoned(arrival, "it can't be read: {cause}")
+// What to do about the rest of a listing. They wait for the next one if a file that may be the
+// oldest sounding is still to be read.
+type NextStep = go_on | list_again
+
+fn Daemon.handle(edit self, arrival: Arrival) -> NextStep {
+  if not @folder.still_has(arrival) { return :go_on }
+  if arrival.may_be_unfinished() and not @is_abandoned(arrival) {
+    return if arrival.met_disk_trouble() { :list_again } else { :go_on }
   }
+
+  held = @folder.hold(arrival) else return :list_again
+  match held.file.contents {
+    :sounding(next) => @judge(held, next)
+    :malformed(reason) => @reject(held, "{reason}")
+    :unreadable(cause) => @reject(held, "it can't be read: {cause}")
+  }
+
+  :go_on
 }
 
-fn Daemon.reject_if_abandoned(edit self, arrival: Arrival, reason: Str) {
+fn Daemon.is_abandoned(edit self, arrival: Arrival) -> Bool {
   has_stalled = @patience.has_run_out(arrival.name, arrival.stat, Clock.monotonic())
-  if has_stalled and not @folder.is_known_to_be_open(arrival) { @reject(arrival, reason) }
+  has_stalled and not @folder.is_known_to_be_open(arrival)
 }
 
-fn Daemon.judge(edit self, arrival: Arrival, next: Sounding) {
+fn Daemon.judge(edit self, held: Held, next: Sounding) {
   // The plan file is only written for a sounding that has just been accepted.
   claim before plan_file.save(_, made) {
     last Planner.consider returned :accepted and made.sounding == next
@@ -104,22 +111,22 @@ fn Daemon.judge(edit self, arrival: Arrival, next: Sounding) {
 
   match @planner.consider(next, Clock.now()) {
     :accepted => {
-      log_accepted(arrival.name, next)
+      log_accepted(held.name(), next)
       @publish()
-      @folder.keep(arrival, today())
+      @folder.keep(held, today())
     }
     // Either the sounder sent it twice, or a crash came between saving its plan and moving it.
     :repeat => {
-      logging.info("already accepted", [("file", "{arrival.name}")])
-      @folder.keep(arrival, today())
+      logging.info("already accepted", [("file", "{held.name()}")])
+      @folder.keep(held, today())
     }
-    :rejected(reason) => @reject(arrival, "{reason}")
+    :rejected(reason) => @reject(held, "{reason}")
   }
 }
 
-fn Daemon.reject(self, arrival: Arrival, reason: Str) {
-  if @folder.set_aside(arrival, reason, today()) {
-    logging.warn("rejected", [("file", "{arrival.name}"), ("reason", "{reason}")])
+fn Daemon.reject(self, held: Held, reason: Str) {
+  if @folder.set_aside(held, reason, today()) {
+    logging.warn("rejected", [("file", "{held.name()}"), ("reason", "{reason}")])
   }
 }
 

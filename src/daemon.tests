@@ -55,6 +55,7 @@ test "a passing disk error doesn't let a later sounding overtake an earlier one"
 
 test "a lasting one holds up the others for only a minute" {
   fail_to_read_a(7)
+  Fs.read.answer_next(:failed(:other))  // It's read once more when it's held.
   run_beside(() => { _ = tasks.sleep(65s) })
   expect is_filed("a", "rejected") and is_filed("b", "accepted")
 }

@@ -1,6 +1,9 @@
 // The folder that the ionosonde writes into. A sounding stays at its top until it has been dealt
 // with, and is then renamed into accepted/ or rejected/. So whatever a crash interrupts is still
 // there for the next run.
+//
+// The sounder may reuse a name at any instant, and no check can rule that out before a rename. So a
+// file is first *held*: given a hidden name that only this program uses, and read again there.
 import io
 import system
 import time
@@ -9,14 +12,32 @@ import ./sounding { Malformed, Sounding }
 // A sounding is a few lines. This keeps a stray large file from using up the memory at every start.
 const max_file_bytes = 1 << 20
 
-// Linux allows 255, and this leaves room for a number and ".reason".
+// Linux allows 255, and this leaves room for a number and either ".reason" or `held_prefix`.
 const max_name_bytes = 230
+
+// A held file is named .replanner-held.NUMBER.NAME.
+const held_prefix = ".replanner-held."
 
 pub type DropFolder { pub readonly top: Path }
 
 // A file as it was when it was read.
 pub data Arrival { name: Text, stat: io.Stat, contents: Contents }
 pub type Contents = sounding(Sounding) | malformed(Malformed) | unreadable(system.FsError)
+
+// A file that was read where the sounder can't replace it. Only such a file can be filed.
+pub type Held { pub readonly file: Arrival }
+
+// The name that the sounder gave it.
+pub fn Held.name(self) -> Str { name_before_hold(@file.name) else @file.name }
+
+// Whether waiting could mend it. A writer may only make its file readable at the end.
+pub fn Arrival.may_be_unfinished(self) -> Bool {
+  match @contents {
+    :sounding(_) => false
+    :malformed(reason) => reason.may_be_unfinished()
+    :unreadable(_) => true
+  }
+}
 
 // Whether the machine was at fault and not the file, so that another try may well work.
 pub fn Arrival.met_disk_trouble(self) -> Bool {
@@ -41,9 +62,15 @@ pub fn DropFolder.sync_last_moves(self) {
   io.sync(@top)
 }
 
-// A hidden name is often a copy in progress.
-pub fn is_sounding_name(name: [u8]) -> Bool {
-  name.ends_with(".sounding") and not name.starts_with(".")
+// Any other hidden name is often a copy in progress.
+pub fn is_sounding_name(name: Str) -> Bool {
+  (name.ends_with(".sounding") and not name.starts_with(".")) or name_before_hold(name) is not none
+}
+
+// Returns none if this isn't the name of a held file.
+fn name_before_hold(name: Str) -> Str? {
+  (_number, some(rest)) = (try name.strip_prefix(held_prefix)).cut('.') else return none
+  if rest.is_empty() or rest.starts_with(".") { none } else { rest }
 }
 
 // Reads the files that are waiting. They're returned oldest sounding first, whatever their names,
@@ -87,27 +114,58 @@ pub fn DropFolder.is_known_to_be_open(self, arrival: Arrival) -> Bool {
   io.is_open_for_writing(@path_of(arrival.name)) == true
 }
 
-pub fn DropFolder.keep(self, arrival: Arrival, today: time.Date) {
+// Returns none if the file has gone, or isn't as it was read. Whatever had its name is then held in
+// its place, and is in the next listing.
+pub fn DropFolder.hold(self, arrival: Arrival) -> Held? {
+  if name_before_hold(arrival.name) is not none { return Held { file: arrival } }
+
+  // `rename_new` won't do, since on NFS it links and then removes, and could remove a replacement.
+  // There's no need to sync, since the file is found under either name.
+  name = @free_held_name(arrival.name)
+  io.rename(
+    @path_of(arrival.name),
+    @path_of(name),
+    durable: false,
+  ) catch io.Error { reason: :missing, .. } {
+    return none
+  }
+
+  // A replacement can have the same stat, if it came within a tick of the disk's clock.
+  file = try @look_at(name)
+  if file.stat == arrival.stat and file.contents == arrival.contents { Held { file } } else { none }
+}
+
+fn DropFolder.free_held_name(self, name: Str) -> Text {
+  var number = 1
+  loop {
+    candidate = "{held_prefix}{number}.{name.first_bytes(max_name_bytes)}"
+    if io.stat_no_follow(@path_of(candidate)) is none { return candidate }
+    number += 1
+  }
+}
+
+pub fn DropFolder.keep(self, held: Held, today: time.Date) {
   folder: Path = "{@top}/accepted/{today}"
   io.make_folders(folder)
-  _ = @move(arrival, "{folder}/{name_in(folder, arrival)}")
+  _ = @move(held.file, "{folder}/{name_in(folder, held)}")
 }
 
 // Returns false if the file has gone or changed, so that the reason is no longer about it.
-pub fn DropFolder.set_aside(self, arrival: Arrival, reason: Str, today: time.Date) -> Bool {
+pub fn DropFolder.set_aside(self, held: Held, reason: Str, today: time.Date) -> Bool {
   folder: Path = "{@top}/rejected/{today}"
   io.make_folders(folder)
-  name = name_in(folder, arrival)
+  name = name_in(folder, held)
 
   // The reason comes first, so that a crash can't leave a rejected file without one.
   reason_file: Path = "{folder}/{name}.reason"
   io.save(reason_file, "{reason}\n")
-  was_moved = @move(arrival, "{folder}/{name}")
+  was_moved = @move(held.file, "{folder}/{name}")
   if not was_moved { io.remove(reason_file) }
   was_moved
 }
 
 fn DropFolder.move(self, arrival: Arrival, target: Path) -> Bool {
+  // A writer that had it open before it was held can still change it.
   if not @still_has(arrival) { return false }
 
   // A power cut in the middle of a rename can leave the file under both names.
@@ -127,10 +185,10 @@ fn DropFolder.move(self, arrival: Arrival, target: Path) -> Bool {
 fn DropFolder.path_of(self, name: Str) -> Path { "{@top}/{name}" }
 
 // Returns the first of NAME, NAME.2, NAME.3 and so on that no other file in the folder has.
-fn name_in(folder: Path, arrival: Arrival) -> Text {
-  stem = arrival.name.first_bytes(max_name_bytes)
+fn name_in(folder: Path, held: Held) -> Text {
+  stem = held.name().first_bytes(max_name_bytes)
   var candidate = copy stem, number = 1
-  while io.stat_no_follow("{folder}/{candidate}") is some(holder) and holder != arrival.stat {
+  while io.stat_no_follow("{folder}/{candidate}") is some(holder) and holder != held.file.stat {
     number += 1
     candidate = "{stem}.{number}"
   }

@@ -16,6 +16,10 @@ fn waiting() -> Text {
   folder().arrivals().map(arrival => copy arrival.name).join(" ")
 }
 
+fn hold_first() -> Held {
+  folder().hold(folder().arrivals()[0]) else panic("it hasn't changed")
+}
+
 test "soundings come in the order that they were taken" {
   arrive("a.sounding", "09:30")
   arrive("b.sounding", "09:00")
@@ -25,6 +29,7 @@ test "soundings come in the order that they were taken" {
 
 test "other files, hidden files, folders and links are left alone" {
   for name in ["a.sounding", "a.png", ".b.sounding", "c.sounding.part"] { arrive(name) }
+  for rest in ["", "1", "1.", "1..."] { arrive(held_prefix + rest) }
   io.make_folders("drop/d.sounding")
   file_details.make_symlink("a.sounding", "drop/latest.sounding")
   expect waiting() == "a.sounding"
@@ -41,7 +46,7 @@ test "a file that can't be read is listed with the cause" {
 test "a name that's used again replaces nothing" {
   for clock in ["09:00", "09:15", "09:30"] {
     arrive("a.sounding", clock)
-    folder().keep(folder().arrivals()[0], today)
+    folder().keep(hold_first(), today)
   }
 
   expect io.list_names("drop/accepted/2027-01-07").join(" ")
@@ -52,7 +57,7 @@ test "a name that's used again replaces nothing" {
 test "a file is set aside next to its reason, however long its name" {
   name = "x".repeat(each(1, 246)) + ".sounding"
   arrive(name)
-  expect folder().set_aside(folder().arrivals()[0], "it's wrong", today)
+  expect folder().set_aside(hold_first(), "it's wrong", today)
   kept = name.first_bytes(max_name_bytes)
   expect io.read_text("drop/rejected/2027-01-07/{kept}").starts_with("time")
   expect io.read_text("drop/rejected/2027-01-07/{kept}.reason") == "it's wrong\n"
@@ -62,7 +67,42 @@ test "a file that was replaced after it was read stays for its own turn" {
   arrive("a.sounding")
   first = folder().arrivals().remove(0)
   arrive("a.sounding", "09:15")
-  folder().keep(first, today)
-  expect not folder().set_aside(first, "it's wrong", today)
-  expect waiting() == "a.sounding" and io.list_names("drop/rejected/2027-01-07").is_empty()
+  expect folder().hold(first) is none
+
+  second = hold_first()
+  expect second.name() == "a.sounding" and second.file.contents != first.contents
+}
+
+test "a replacement is noticed even if it has the same stat" {
+  arrive("a.sounding")
+  first = folder().arrivals().remove(0)
+  arrive("a.sounding", "09:15")
+  expect folder().hold(Arrival { ..first, stat: folder().arrivals()[0].stat }) is none
+}
+
+test "a file that was withdrawn after it was read isn't held" {
+  arrive("a.sounding")
+  first = folder().arrivals().remove(0)
+  io.remove("drop/a.sounding")
+  expect folder().hold(first) is none and waiting() == ""
+}
+
+test "a held file is replaced neither by the sounder nor by the next one that's held" {
+  for clock in ["09:00", "09:15"] {
+    arrive("a.sounding", clock)
+    expect folder().hold(folder().arrivals().last() else panic("it's there")) is not none
+  }
+
+  arrive("a.sounding", "09:30")
+  expect waiting() == ".replanner-held.1.a.sounding .replanner-held.2.a.sounding a.sounding"
+}
+
+test "a held file that its writer adds to stays for another turn" {
+  arrive("a.sounding")
+  writer = io.open_to_write("drop/a.sounding")
+  held = hold_first()
+  writer.add("MUF 5.0\n")
+  folder().keep(held, today)
+  expect not folder().set_aside(held, "it's wrong", today)
+  expect waiting() == held.file.name and io.list_names("drop/rejected/2027-01-07").is_empty()
 }

@@ -3,6 +3,7 @@ import server/scenarios {
   CommandResult, HostProcess, becomes_true, main_host, move_clock, power_loss, set_disk_fault,
   read_file, run_command, start_command, wait, write_file,
 }
+import sim
 import system
 import time
 
@@ -237,9 +238,60 @@ test "whatever fails, a restart ends with the same verdicts and the same plan" w
     expect planned() == "3815 none"
     expect archived(accepted) == "a.sounding b.sounding d.sounding"
     expect archived(rejected) == "c.sounding c.sounding.reason"
+    expect left_in_drop() == ".keep accepted rejected"
     expect reason_for("c") is some(reason)
       and reason.starts_with("its foF2 moved from 4500 to 9000")
   })
+}
+
+// Returns the contents of each file in an archive, in the order of their names.
+fn filed(folder: Str) -> List<Text> {
+  names = main_host().run_function(() => io.list_names(system.any_path(folder)))
+  names.filter_map(name => read_file("{folder}/{name}"))
+}
+
+// Replaces a file at one stroke, as a sounder that always uses the same name does.
+fn rename_onto(name: Str, contents: Str) {
+  write_file("drop/.draft", contents)
+  main_host().run_function(() => io.rename("drop/.draft", "drop/{name}.sounding", durable: false))
+}
+
+test "a name that's reused at any instant gets no file another's verdict" with scenarios {
+  with_machine(() => {
+    process = start_watching()
+    deliver("latest", scaled("09:00"))
+    deliver("wrong", scaled("09:01", fo_f2: "12.0"))
+    var kept = filed(accepted), set_aside = filed(rejected)
+
+    (good, bad) = (scaled("09:15", muf: "5.0"), scaled("09:16", fo_f2: "12.0"))
+    (first, second) = each((good, bad), (bad, good))
+    rename_onto("latest", first)
+    operation = each(1..=80)
+    (_, replaced) =
+      sim.pause_at_file_operation(operation, 1s, () => wait(1s), _ => rename_onto("latest", second))
+    if operation == 80 { expect replaced is none }  // So no operation was left out.
+    wait(1s)
+    stop(process)
+
+    // The first may be replaced before it's held, and then it has no effect at all.
+    is_good_judged = process.stderr().contains("taken=\"2027-01-07T09:15:00Z\"")
+    is_bad_judged = process.stderr().contains("rejected file=\"latest.sounding\"")
+    last_sent = if replaced is none { first } else { second }
+    expect if last_sent == good { is_good_judged } else { is_bad_judged }
+
+    if is_good_judged { kept.push(good) }
+    if is_bad_judged {
+      set_aside = [bad, reason_for("latest") else "no reason"] + set_aside
+    }
+
+    expect filed(accepted) == kept and filed(rejected) == set_aside
+    expect planned() == if is_good_judged { "3815 none" } else { "7195 5357" }
+    expect left_in_drop() == ".keep accepted rejected"
+  })
+}
+
+fn left_in_drop() -> Text {
+  main_host().run_function(() => io.list_names("drop")).join(" ")
 }
 
 test "a full disk stops it, and the sounding waits for the next run" with scenarios {
