@@ -1,4 +1,5 @@
 import clock { FakeRandom }
+import file_details
 import io
 import system { Disks, FakeDisk, FakeLog }
 import unix { FakeWatch }
@@ -37,19 +38,27 @@ test "a file that no event announces is found by polling" {
 }
 
 // The first read is of the plan, and then each look at the folder reads a and b.
-fn fail_to_read_a(times: Int) {
+fn fail_to_read_a(times: Int, cause: system.FsError = :other) {
   arrive_unreported("a", "09:00")
   arrive_unreported("b", "09:15")
   Fs.read.answer_next(:failed(:missing))
   for _ in 0..times {
-    Fs.read.answer_next(:failed(:other))
+    Fs.read.answer_next(:failed(cause))
     Fs.read.answer_next(:ok(Fs.files["drop/b.sounding"]))
   }
 }
 
 test "a passing disk error doesn't let a later sounding overtake an earlier one" {
-  fail_to_read_a(2)
+  fail_to_read_a(2, each(:other, :busy, :too_many))
   run_beside(() => { _ = tasks.sleep(25s) })
+  expect is_filed("a", "accepted") and is_filed("b", "accepted")
+}
+
+test "nor does one that comes just as the earlier one is held" {
+  fail_to_read_a(0)
+  for name in ["a", "b"] { Fs.read.answer_next(:ok(Fs.files["drop/{name}.sounding"])) }
+  Fs.read.answer_next(:failed(:other))
+  run_beside(() => { _ = tasks.sleep(15s) })
   expect is_filed("a", "accepted") and is_filed("b", "accepted")
 }
 
@@ -58,4 +67,56 @@ test "a lasting one holds up the others for only a minute" {
   Fs.read.answer_next(:failed(:other))  // It's read once more when it's held.
   run_beside(() => { _ = tasks.sleep(65s) })
   expect is_filed("a", "rejected") and is_filed("b", "accepted")
+}
+
+test "a file that's too large, or that mayn't be read, holds up no others" {
+  arrive_unreported("a", "09:00")
+  arrive_unreported("b", "09:15")
+  if each(true, false) {
+    Fs.files["drop/a.sounding"] = List.filled(2 << 20, u8('\n'))
+  } else {
+    file_details.chmod("drop/a.sounding", 0)
+  }
+
+  run_beside(() => { _ = tasks.sleep(1s) })
+  expect Fs.files.has("drop/a.sounding") and is_filed("b", "accepted")
+}
+
+fn new_daemon() -> Daemon {
+  Daemon {
+    folder: DropFolder.new("drop"),
+    plan_path: "plan",
+    planner: Planner.new(net, none),
+    patience: Patience.new(),
+  }
+}
+
+test "nor does one that changes as it's read" {
+  arrive_unreported("a", "09:00")
+  arrive_unreported("b", "09:15")
+  Fs.read.answer_next(:failed(:changed))
+  var daemon = new_daemon()
+  daemon.handle_arrivals()
+  expect Fs.files.has("drop/a.sounding") and is_filed("b", "accepted")
+}
+
+// Lists a.sounding, and handles that listing once `change` has run.
+fn handle_after(change: fn()) {
+  arrive_unreported("a", "09:00")
+  var daemon = new_daemon()
+  listed = daemon.folder.arrivals().remove(0)
+  change()
+  expect daemon.handle(listed) == :go_on
+  expect daemon.planner.current is none and not io.exists("plan")
+}
+
+test "a file that's withdrawn after the listing isn't judged" {
+  handle_after(() => io.remove("drop/a.sounding"))
+  expect io.list_names("drop").is_empty()
+}
+
+// Its writer may open it again by that name, to add the rest.
+test "a file that's replaced after the listing isn't judged, and keeps its name" {
+  handle_after(() => io.save("drop/a.sounding", "time 1960-01-07T09:15:00Z\n"))
+  expect io.list_names("drop").join(" ") == "a.sounding"
 }

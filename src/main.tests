@@ -150,13 +150,17 @@ test "a writer that keeps its file open may pause for as long as it likes" with 
   })
 }
 
-test "a file that can't be read is set aside in the end" with scenarios {
+test "a file that can't be read holds up no others, and is set aside in the end" with scenarios {
   with_machine(() => {
     process = start_watching()
     deliver("a", scaled("09:00") + "\n".repeat(1 << 20))
+    expect planned() is none
+    deliver("b", scaled("09:15", muf: "5.0"))
+    expect has(accepted, "b") and has("drop", "a")
+
     wait(70s)
     expect reason_for("a") is some(reason) and reason.starts_with("it can't be read: ")
-    expect planned() is none
+    expect planned() == "3815 none"
     stop(process)
   })
 }
