@@ -86,6 +86,42 @@ test "each sounding is accepted or rejected as it arrives, and logged" with scen
   })
 }
 
+test "the net's own percentage and rate are the ones that are used" with scenarios {
+  with_machine(() => {
+    write_file("net.json", net_json.replace("100,", `10, "working_percent_of_muf": 70,`))
+    first = start_watching()
+    deliver("a", scaled("09:00"))
+    deliver("b", scaled("09:15", fo_f2: "6.151", muf: "5.0"))
+    expect planned() == "5357 3815" and has(rejected, "b")
+    expect read_file("plan.txt") is some(text) and text.contains("working limit of 6300 kHz")
+    stop(first)
+
+    write_file("net.json", net_json.replace("100,", `10, "working_percent_of_muf": 50,`))
+    second = start_watching()
+    expect planned() == "3815 none"
+    stop(second)
+  })
+}
+
+test "a plan is a warning if even one hour lacks a backup" with scenarios {
+  (hours, logged) = each(
+    (`"to_hour": 24`, `info: replanned channels="00-24 5357/3815"`),
+    (`"from_hour": 1`, `warn: replanned channels="00-01 3815/none, 01-24 5357/3815"`),
+    (`"to_hour": 23`, `warn: replanned channels="00-23 5357/3815, 23-24 3815/none"`),
+    (
+      `"from_hour": 13, "to_hour": 12`,
+      `warn: replanned channels="00-12 5357/3815, 12-13 3815/none, 13-24 5357/3815"`,
+    ),
+  )
+  with_machine(() => {
+    write_file("net.json", net_json.replace("5357", "5357, {hours}"))
+    process = start_watching()
+    deliver("a", scaled("09:00", muf: "7.0"))
+    stop(process)
+    expect process.stderr().lines().last() == "{logged} limit_khz=5950"
+  })
+}
+
 test "a malformed, late or postdated file is set aside, and a repeat isn't" with scenarios {
   with_machine(() => {
     process = start_watching()
@@ -317,21 +353,62 @@ test "a full disk stops it, and the sounding waits for the next run" with scenar
   })
 }
 
-// The frequencies are on a coarse grid, so that changes often equal the limit of 100 kHz a minute.
+// The frequencies and rates are on a coarse grid, so that changes often equal the limit.
 type Notch = Int where 1 <= it <= 6
 type Gap = Int where 0 <= it <= 2
-data Step { gap: Gap, fo_e: Notch, fo_f2: Notch, muf: Notch, restarts: Bool }
+data Step { gap: Gap, fo_e: Notch, fo_f2: Notch, muf: Notch, restarts_with: Choices? }
 type Steps = List<Step> where it.size <= 12
 
-test "it matches a simple model, with or without restarts" (steps: Steps) with scenarios {
+// What a net may choose. Only 5357 kHz has hours, and it's licensed for `span` of them.
+data Choices { rate: Notch, percent: Percent, from_hour: time.Hour, span: Span }
+type Percent = Int where 1 <= it <= 100
+type Span = Int where 1 <= it <= 23
+
+fn Choices.khz_per_minute(self) -> Int { 50 * @rate }
+
+fn start_with(net: Choices) -> HostProcess {
+  hours = "\"from_hour\": {net.from_hour}, \"to_hour\": {(net.from_hour + net.span) % 24}"
+  write_file(
+    "net.json",
+    net_json
+      .replace("5357", "5357, {hours}")
+      .replace("100,", "{net.khz_per_minute()}, \"working_percent_of_muf\": {net.percent},"),
+  )
+  start_watching()
+}
+
+// Returns each hour's channels, as "primary backup".
+fn model_plan(net: Choices, muf_khz: Int) -> List<Text> {
+  List.filled_by(24, hour => {
+    licensed: List<Int> = if (hour + 24 - net.from_hour) % 24 < net.span {
+      [7195, 5357, 3815]
+    } else {
+      [7195, 3815]
+    }
+
+    usable = licensed.filter(khz => khz * 100 <= muf_khz * net.percent).map(khz => "{khz}")
+    (usable + ["none", "none"])[..2].join(" ")
+  })
+}
+
+fn planned_hours() -> List<Text> {
+  text = read_file("plan.txt") else panic("the plan file is missing")
+  text.lines().last_items(24).map(line => line.words().list()[1..].join(" "))
+}
+
+test "it matches a simple model, for any config and with or without restarts" (
+  first_net: Choices,
+  steps: Steps,
+) with scenarios {
   set_time_limit(120s)
   with_machine(() => {
-    var process = start_watching()
+    var net = first_net, process = start_with(first_net)
     var minute = 0, last: (Int, Step)? = none
     for index, step in steps {
-      if step.restarts {
+      if step.restarts_with is some(next_net) {
         stop(process)
-        process = start_watching()
+        net = next_net
+        process = start_with(net)
       }
 
       minute += 10 * step.gap
@@ -342,7 +419,7 @@ test "it matches a simple model, with or without restarts" (steps: Steps) with s
         none => true
         some((then, was)) => {
           moved = 1000 * max((step.fo_e - was.fo_e).abs(), (step.fo_f2 - was.fo_f2).abs())
-          moved <= 100 * (minute - then) and (minute > then or step.muf == was.muf)
+          moved <= net.khz_per_minute() * (minute - then) and (minute > then or step.muf == was.muf)
         }
       }
 
@@ -350,8 +427,7 @@ test "it matches a simple model, with or without restarts" (steps: Steps) with s
       expect has(accepted, "{index}") == is_kept and has(rejected, "{index}") == not is_kept
 
       (_, basis) = last else panic("the first sounding is accepted")
-      usable = [7195, 5357, 3815].filter(khz => khz <= 1700 * basis.muf).map(khz => "{khz}")
-      expect planned() == (usable + ["none", "none"])[..2].join(" ")
+      expect planned_hours() == model_plan(net, 2000 * basis.muf)
     }
 
     stop(process)
