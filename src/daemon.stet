@@ -25,9 +25,39 @@ pub FolderGone is Shown {
 
 type Daemon { folder: DropFolder, plan_path: Path, planner: Planner, patience: Patience }
 
+// Nothing has touched the planner since its last verdict.
+spec fn is_as_last_left(judge: Planner) -> Bool {
+  last Planner.consider(left, _, _) returned _ and identical(judge, left)
+}
+
 // Runs until the task is canceled, or fails. It's always safe to run again.
 pub fn run(net: Config, folder: DropFolder, plan_path: Path) {
   claim before plan_file.save(_, made) { plan.is_right(made, net) }
+  claim before Planner.consider(judge, _, _) { judge.net == net }
+
+  // A plan is for the sounding that has just been accepted, or at the start for the saved one.
+  claim before plan_file.save(path, made) {
+    path == plan_path
+      and if Planner.consider called {
+        last Planner.consider(_, next, _) returned :accepted and made.sounding == next
+      } else {
+        last plan_file.last_accepted(plan_path) returned saved and saved == made.sounding
+      }
+  }
+
+  claim before plan_file.save_placeholder(_) {
+    last plan_file.last_accepted(plan_path) returned none and Planner.consider never called
+  }
+
+  // The first sounding is compared with the saved one, and only a verdict changes that.
+  claim before Planner.consider(judge, _, now) {
+    last Clock.now returned now
+      and if Planner.consider called {
+        is_as_last_left(judge)
+      } else {
+        last plan_file.last_accepted(plan_path) returned saved and judge.last_accepted() == saved
+      }
+  }
 
   // The watch begins before the first listing, so that no file can arrive unseen between the two.
   var watch = file_watch.watch_tree_filtered(folder.top, [], is_ignored)
@@ -46,7 +76,14 @@ pub fn run(net: Config, folder: DropFolder, plan_path: Path) {
   logging.info("watching for *.sounding files", [("folder", "{folder.top.display()}")])
 
   // A change only wakes the loop, which then looks at the whole folder. So lost events do no harm.
+  spec first = daemon.planner
   while not tasks.is_canceled() {
+    invariant if Planner.consider called {
+      is_as_last_left(daemon.planner)
+    } else {
+      identical(daemon.planner, first)
+    }
+
     // While the lock keeps the folder open, Linux may not report that it was removed or replaced.
     if not (io.stat(folder.top) is some(found) and found.is_same_file(watched)) {
       fail FolderGone {}
@@ -66,6 +103,12 @@ fn Daemon.handle_arrivals(edit self) {
   arrivals = @folder.arrivals()
   @patience.forget_all_but(Set.of(arrivals.map(arrival => copy arrival.name)))
   for arrival in arrivals {
+    invariant if Planner.consider called {
+      is_as_last_left(@planner)
+    } else {
+      identical(@planner, old @planner)
+    }
+
     if tasks.is_canceled() { return }
     if tasks.uncanceled(forever, () => @handle(arrival)) is :list_again { return }
   }

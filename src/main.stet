@@ -9,6 +9,30 @@ import sockets
 import ./config { Config }
 import ./daemon
 import ./drop_folder { DropFolder }
+import ./plan
+import ./plan_file
+import ./planner { Planner }
+
+// Every plan is right for the config just as it was read, and every sounding is judged by that too.
+claim before plan_file.save(_, made) {
+  any settings.json_file<Config>(_, _) returned net { plan.is_right(made, net) }
+}
+
+claim before Planner.consider(judge, _, _) {
+  any settings.json_file<Config>(_, _) returned net { judge.net == net }
+}
+
+// Nothing else writes the plan file, or moves or removes a sounding.
+claim never uses files except [
+  files.read,
+  io.lock,
+  plan_file.save,
+  plan_file.save_placeholder,
+  DropFolder.sync_last_moves,
+  DropFolder.hold,
+  DropFolder.keep,
+  DropFolder.set_aside,
+]
 
 // Replans a net's frequencies whenever the ionosonde writes a new sounding.
 data Options {

@@ -19,7 +19,13 @@ pub Damaged is Shown {
   }
 }
 
-pub fn save(path: Path, made: Plan) { io.save(path, contents(made)) }
+pub fn save(path: Path, made: Plan) {
+  // The file is replaced at one stroke, and is on the disk when this returns.
+  claim if succeeds { io.save(path, contents(made).bytes, true) returned _ }
+  claim never uses files except [io.save]
+
+  io.save(path, contents(made))
+}
 
 pub fn save_placeholder(path: Path) { io.save(path, placeholder) }
 
