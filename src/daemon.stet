@@ -49,6 +49,31 @@ pub fn run(net: Config, folder: DropFolder, plan_path: Path) {
     last plan_file.last_accepted(plan_path) returned none and Planner.consider never called
   }
 
+  // What's judged is what was read from the file once it was held.
+  claim before Planner.consider(_, next, _) {
+    last DropFolder.hold returned some(held) and held.file.contents == :sounding(next)
+  }
+
+  // A file is filed under its own verdict, and a new sounding only once its plan is saved.
+  claim before DropFolder.keep(_, held, _) {
+    last DropFolder.hold returned some(judged)
+      and judged == held
+      and last Planner.consider(_, next, _) returned verdict
+      and held.file.contents == :sounding(next)
+      and (verdict is :repeat
+        or (verdict is :accepted
+          and last plan_file.save(_, made) returned _
+          and made.sounding == next))
+  }
+
+  claim before DropFolder.set_aside(_, held, _, _) {
+    last DropFolder.hold returned some(judged)
+      and judged == held
+      and if held.file.contents is :sounding(next) {
+        last Planner.consider(_, next, _) returned :rejected(_)
+      }
+  }
+
   // The first sounding is compared with the saved one, and only a verdict changes that.
   claim before Planner.consider(judge, _, now) {
     last Clock.now returned now
@@ -119,6 +144,21 @@ fn Daemon.handle_arrivals(edit self) {
 type NextStep = go_on | list_again
 
 fn Daemon.handle(edit self, arrival: Arrival) -> NextStep {
+  // A file that has changed since the listing keeps its name, and so does one that may yet be
+  // finished.
+  claim before DropFolder.hold(_, taken) {
+    taken == arrival
+      and last DropFolder.still_has(_, arrival) returned true
+      and if arrival.may_be_unfinished() { last Daemon.is_abandoned(_, arrival) returned true }
+  }
+
+  // No sounding is passed over once it's held, and none is accepted without a fresh plan.
+  claim if succeeds {
+    after DropFolder.hold(_, _) returned some(_) {
+      DropFolder.keep returned _ or DropFolder.set_aside returned _
+    } and after Planner.consider(_, _, _) returned :accepted { plan_file.save returned _ }
+  }
+
   if not @folder.still_has(arrival) { return :go_on }
   if arrival.may_be_unfinished() and not @is_abandoned(arrival) {
     return if arrival.met_disk_trouble() { :list_again } else { :go_on }

@@ -26,6 +26,7 @@ pub type Contents = sounding(Sounding) | malformed(Malformed) | unreadable(syste
 
 // A file that was read where the sounder can't replace it. Only such a file can be filed.
 pub type Held { pub readonly file: Arrival }
+  claim @file.name.starts_with(held_prefix)
 
 // The name that the sounder gave it.
 pub fn Held.name(self) -> Str { name_before_hold(@file.name) else @file.name }
@@ -117,6 +118,14 @@ pub fn DropFolder.is_known_to_be_open(self, arrival: Arrival) -> Bool {
 // Returns none if the file has gone, or isn't as it was read. Whatever had its name is then held in
 // its place, and is in the next listing.
 pub fn DropFolder.hold(self, arrival: Arrival) -> Held? {
+  // The contents that are handed on were read under the name that the file now has.
+  claim if succeeds and result is some(held) {
+    held.file.contents == arrival.contents
+      and if name_before_hold(arrival.name) is none {
+        io.rename returned _ and last DropFolder.look_at returned some(again) and again == held.file
+      }
+  }
+
   if name_before_hold(arrival.name) is not none { return Held { file: arrival } }
 
   // `rename_new` won't do, since on NFS it links and then removes, and could remove a replacement.
@@ -152,11 +161,13 @@ pub fn DropFolder.keep(self, held: Held, today: time.Date) {
 
 // Returns false if the file has gone or changed, so that the reason is no longer about it.
 pub fn DropFolder.set_aside(self, held: Held, reason: Str, today: time.Date) -> Bool {
+  // The reason comes first, so that a crash can't leave a rejected file without one.
+  claim before DropFolder.move(_, _, _) { io.save(durable: true) returned _ }
+
   folder: Path = "{@top}/rejected/{today}"
   io.make_folders(folder)
   name = name_in(folder, held)
 
-  // The reason comes first, so that a crash can't leave a rejected file without one.
   reason_file: Path = "{folder}/{name}.reason"
   io.save(reason_file, "{reason}\n")
   was_moved = @move(held.file, "{folder}/{name}")
