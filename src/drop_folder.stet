@@ -122,20 +122,18 @@ pub fn DropFolder.hold(self, arrival: Arrival) -> Held? {
   claim if succeeds and result is some(held) {
     held.file.contents == arrival.contents
       and if name_before_hold(arrival.name) is none {
-        io.rename returned _ and last DropFolder.look_at returned some(again) and again == held.file
+        io.rename(durable: true) returned _
+          and last DropFolder.look_at returned some(again)
+          and again == held.file
       }
   }
 
   if name_before_hold(arrival.name) is not none { return Held { file: arrival } }
 
   // `rename_new` won't do, since on NFS it links and then removes, and could remove a replacement.
-  // There's no need to sync, since the file is found under either name.
+  // It has to be durable, or a power cut could put an accepted sounding back in the sounder's way.
   name = @free_held_name(arrival.name)
-  io.rename(
-    @path_of(arrival.name),
-    @path_of(name),
-    durable: false,
-  ) catch io.Error { reason: :missing, .. } {
+  io.rename(@path_of(arrival.name), @path_of(name)) catch io.Error { reason: :missing, .. } {
     return none
   }
 

@@ -1,6 +1,6 @@
 // These tests run the real main on a simulated machine.
 import server/scenarios {
-  CommandResult, HostProcess, becomes_true, main_host, move_clock, power_loss, set_disk_fault,
+  CommandResult, HostProcess, becomes_true, kill, main_host, move_clock, power_loss, set_disk_fault,
   read_file, run_command, start_command, wait, write_file,
 }
 import sim
@@ -327,6 +327,34 @@ test "a name that's reused at any instant gets no file another's verdict" with s
     expect filed(accepted) == kept and filed(rejected) == set_aside
     expect planned() == if is_good_judged { "3815 none" } else { "7195 5357" }
     expect left_in_drop() == ".keep accepted rejected"
+  })
+}
+
+test "a sounding that was planned from outlives a crash and the reuse of its name" with scenarios {
+  with_machine(() => {
+    _ = start_watching()
+    (first, second) = (scaled("09:00"), scaled("09:15", muf: "5.0"))
+    rename_onto("latest", first)
+    (operation, cuts_power) = (each(1..=80), each(false, true))
+    (_, crashed) = sim.pause_at_file_operation(
+      operation,
+      1s,
+      () => wait(1s),
+      _ => {
+        if cuts_power { power_loss() } else { kill() }
+      },
+    )
+
+    if operation == 80 { expect crashed is none }  // So no operation was left out.
+    if crashed is none { return }
+
+    was_planned = planned() is not none
+    rename_onto("latest", second)
+    process = start_watching()
+    wait(70s)
+    stop(process)
+    expect filed(accepted) == [first, second] or (filed(accepted) == [second] and not was_planned)
+    expect planned() == "3815 none" and left_in_drop() == ".keep accepted"
   })
 }
 
