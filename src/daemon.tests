@@ -120,3 +120,16 @@ test "a file that's replaced after the listing isn't judged, and keeps its name"
   handle_after(() => io.save("drop/a.sounding", "time 1960-01-07T09:15:00Z\n"))
   expect io.list_names("drop").join(" ") == "a.sounding"
 }
+
+test "an unfinished file that's taken away and put back gets a new minute" {
+  Fs.files["drop/a.sounding"] = "time".bytes
+  run_beside(() => {
+    _ = tasks.sleep(1s)
+    io.rename("drop/a.sounding", "away")
+    _ = tasks.sleep(2m)
+    io.rename("away", "drop/a.sounding")
+    _ = tasks.sleep(55s)
+  })
+
+  expect Fs.files.has("drop/a.sounding")
+}

@@ -174,6 +174,13 @@ pub fn DropFolder.set_aside(self, held: Held, reason: Str, today: time.Date) -> 
 }
 
 fn DropFolder.move(self, arrival: Arrival, target: Path) -> Bool {
+  // A sounding is removed only if that same file is safely in the archive.
+  claim before io.remove(_, _) {
+    io.sync_parent(target) returned _
+      and last io.stat_no_follow(target) returned found
+      and found == arrival.stat
+  }
+
   // A writer that had it open before it was held can still change it.
   if not @still_has(arrival) { return false }
 

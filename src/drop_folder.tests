@@ -43,6 +43,15 @@ test "a file that can't be read is listed with the cause" {
     == [:unreadable(:denied), :unreadable(:too_large)]
 }
 
+test "a file may have 1 MiB, and no more" {
+  arrive("a.sounding")
+  text = io.read_text("drop/a.sounding")
+  io.save("drop/a.sounding", text.pad_end(1_048_576, '\n'))
+  io.save("drop/b.sounding", text.pad_end(1_048_577, '\n'))
+  expect folder().arrivals().map(arrival => arrival.contents)
+    == [:unreadable(:too_large), :sounding(sounding.parse(text))]
+}
+
 test "a name that's used again replaces nothing" {
   for clock in ["09:00", "09:15", "09:30"] {
     arrive("a.sounding", clock)

@@ -6,6 +6,7 @@ import io
 import logging
 import settings
 import sockets
+import tasks
 import ./config { Config }
 import ./daemon
 import ./drop_folder { DropFolder }
@@ -70,11 +71,11 @@ fn serve(net: Config, drop_path: Path, plan_path: Path) -> u8 {
 
 fn main() -> u8 {
   options = cli.read<Options>("replanner") catch e { return cli.report(e) }
-  net = settings.json_file<Config>(options.config.path()) catch e {
-    return report_failure(2, "{e}")
-  }
-
   (exit_code, _) = sockets.until_signal([:int, :term], grace, () => {
+    net = settings.json_file<Config>(options.config.path()) catch e {
+      return if tasks.is_canceled() { 0 } else { report_failure(2, "{e}") }
+    }
+
     serve(net, options.drop.path(), options.plan.path()) catch e {
       if e is io.Error { reason: :canceled, .. } { 0 } else { report_failure(1, "{e}") }
     }

@@ -298,6 +298,8 @@ fn rename_onto(name: Str, contents: Str) {
 
 test "a name that's reused at any instant gets no file another's verdict" with scenarios {
   with_machine(() => {
+    is_like_nfs = each(false, true)
+    main_host().edit_disk(disk => { disk.supports_new_renames = not is_like_nfs })
     process = start_watching()
     deliver("latest", scaled("09:00"))
     deliver("wrong", scaled("09:01", fo_f2: "12.0"))
@@ -355,6 +357,70 @@ test "a sounding that was planned from outlives a crash and the reuse of its nam
     stop(process)
     expect filed(accepted) == [first, second] or (filed(accepted) == [second] and not was_planned)
     expect planned() == "3815 none" and left_in_drop() == ".keep accepted"
+  })
+}
+
+test "a file may be withdrawn at any instant" with scenarios {
+  with_machine(() => {
+    process = start_watching()
+    rename_onto("a", scaled("09:00"))
+    operation = each(1..=80)
+    (_, withdrawn) = sim.pause_at_file_operation(
+      operation,
+      1s,
+      () => wait(1s),
+      _ => {
+        was_there = has("drop", "a")
+        main_host().run_function(() => io.remove("drop/a.sounding"))
+        was_there
+      },
+    )
+
+    if operation == 80 { expect withdrawn is none }  // So no operation was left out.
+    wait(1s)
+    stop(process)
+    expect has(accepted, "a") == (withdrawn != true) and (planned() is none) == (withdrawn == true)
+  })
+}
+
+test "a signal lets it finish the sounding in hand, and no more" with scenarios {
+  with_machine(() => {
+    for name, clock in Map.of_pairs([("a", "09:00"), ("b", "09:15"), ("c", "09:30")]) {
+      write_file("drop/{name}.sounding", scaled(clock))
+    }
+
+    process = start_command(command)
+    operation = each(1..=200)
+    (_, kept_before) = sim.pause_at_file_operation(
+      operation,
+      1s,
+      () => wait(1s),
+      _ => {
+        process.signal(each(:term, :int))
+        ["a", "b", "c"].count(name => has(accepted, name))
+      },
+    )
+
+    if operation == 200 { expect kept_before is none }  // So no operation was left out.
+    earlier = kept_before else return
+    expect process.wait_for_exit(1s) == 0
+    expect ["a", "b", "c"].all(name => has(accepted, name) != has("drop", name))
+    expect ["a", "b", "c"].count(name => has(accepted, name)) <= earlier + 1
+  })
+}
+
+test "a file is filed under the UTC day that it's moved" with scenarios {
+  with_machine(() => {
+    process = start_watching()
+    move_clock(12h - 1m)
+    deliver("a", scaled("09:00"))
+    move_clock(1m)
+    deliver("b", scaled("09:15"))
+    deliver("c", scaled("09:16", fo_f2: "12.0"))
+    expect has(accepted, "a")
+      and has("drop/accepted/2027-01-08", "b")
+      and has("drop/rejected/2027-01-08", "c")
+    stop(process)
   })
 }
 
