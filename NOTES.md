@@ -14,9 +14,9 @@
    and 1,501 kHz isn't.
 5. **What does the sounder really write?** The spec gives no format, so README.md defines one. It
    needs all three frequencies. A sounder that leaves out foE at night would need a new rule.
-6. **Does the sounder reuse a file name?** If so, it destroys any sounding that's still under that
-   name, as one is while this program is stopped. No program could keep rule 7 for that sounding, so
-   a name for each one is safer. The same goes for a sounder that keeps one file open and rewrites it.
+6. **Does the sounder reuse a file name?** If so, it destroys any sounding that this program hasn't
+   taken yet, as happens while it's stopped. Rule 7 can't cover that one, so a name for each is safer.
+   Nor can rules 7 and 8 cover a sounder that keeps a file open, and rewrites it after it's filed.
 
 ## Rules that must always hold
 1. Every channel in a plan is on the licensed list.

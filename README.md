@@ -55,18 +55,33 @@ first sounding has nothing to be compared with. If a wrong one got in, stop the 
 plan file and start it again.
 
 ## What's proved
-- Every plan that's handed over to be saved has only channels that are licensed for their hour, and
-  none above the working limit of its sounding. Each hour has the best two, as far as there are any.
+- Every plan that's handed over to be saved has only channels that the config licenses for their
+  hour, and none above the config's percentage of its sounding's MUF. Each hour has the best two, as
+  far as there are any.
+- That sounding is the one that has just been accepted or, at the start, the one that was read from
+  the plan file. Every accepted sounding gets its plan saved, unless the program fails first.
 - A sounding is accepted exactly when it's at most five minutes ahead of the clock and, unless it's
-  the first, is newer than the last accepted one and has both critical frequencies within the rate.
-  A change that equals the limit is within it.
-- An accepted sounding becomes the basis of the plan and of the next comparison. One that's judged
-  and not accepted changes neither, and no plan is saved for it.
-- A newly accepted sounding is moved to `accepted/` only after its plan has been saved.
+  the first, is newer than the last accepted one and has both critical frequencies within the
+  config's rate. A change that equals the limit is within it.
+- An accepted sounding becomes the basis of the next comparison, and nothing else changes that while
+  the program runs. No plan is saved for one that isn't accepted.
+- What's judged is what was read from a file after it was renamed to a private, hidden name. That
+  file is handed over for `accepted/` only if its sounding was accepted and its plan saved, or it
+  repeats the last accepted one. It's handed over for `rejected/` only if it was rejected or has no
+  sounding, and it's moved only after a reason has been saved.
+- A file that seems unfinished isn't taken until it has been given up on.
 
-Only tested: reading soundings and the config, setting malformed files aside, the text of the plan
-file and reading it back after a restart, watching, the order of a backlog, half-written files, the
-reasons and the log. Recovery is tested with simulated kills, power cuts and disk errors. The scripts
-in test/ run the built program.
+The proofs are about one run. They begin at the config and the soundings as they were parsed, and end
+at the calls that save and move files.
+
+Checked as it runs: the ranges in the config and in each sounding, and that a file hasn't changed
+since it was listed, both before it's renamed and before it's filed.
+
+Only tested: reading soundings and the config, the text of the plan file and reading it back after a
+restart, where a move puts a file, watching, the order of a backlog and which files wait for which,
+telling that a file is half-written and when to give up on it, the reasons, the log and its warnings.
+So is the rule that no sounding is lost. Simulations try disk errors, and put a kill, a power cut, a
+signal, a withdrawal or a reused name before each file operation. The scripts in test/ run the built
+program, and one races it with a sounder that uses one name.
 
 NOTES.md has the open questions about the spec, and the smaller rules.
