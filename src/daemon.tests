@@ -37,6 +37,16 @@ test "a file that no event announces is found by polling" {
   expect is_filed("a", "accepted")
 }
 
+// A large folder is listed in pieces, so a file that arrives meanwhile may or may not be seen.
+test "a sounding that a listing missed isn't overtaken by a later one that it saw" {
+  arrive_unreported("a", "09:00")
+  arrive_unreported("b", "09:15")
+  Fs.list.answer_next(:ok(["b.sounding"]))
+  var daemon = new_daemon()
+  for _ in 0..2 { daemon.handle_arrivals() }
+  expect is_filed("a", "accepted") and is_filed("b", "accepted")
+}
+
 // The first read is of the plan, and then each look at the folder reads a and b.
 fn fail_to_read_a(times: Int, cause: system.FsError = :other) {
   arrive_unreported("a", "09:00")

@@ -383,6 +383,37 @@ test "a file may be withdrawn at any instant" with scenarios {
   })
 }
 
+// Returns the path of a file that hasn't been filed yet, whether or not it's held.
+fn waiting_path(name: Str) -> Text? {
+  found = try left_in_drop().words().first_where(word => word.ends_with("{name}.sounding"))
+  "drop/{found}"
+}
+
+test "a sounding that's added to at any instant keeps its turn" with scenarios {
+  with_machine(() => {
+    // b is too far from a, but would pass if it were judged first.
+    deliver("a", scaled("09:00"))
+    deliver("b", scaled("09:15", fo_f2: "12.0", muf: "5.0"))
+    process = start_command(command)
+    operation = each(1..=120)
+    (_, changed) = sim.pause_at_file_operation(
+      operation,
+      1s,
+      () => wait(1s),
+      _ => {
+        if waiting_path("a") is some(path) {
+          main_host().run_function(() => io.append_lines(system.any_path(path), "foEs 4.1\n"))
+        }
+      },
+    )
+
+    if operation == 120 { expect changed is none }  // So no operation was left out.
+    wait(1s)
+    stop(process)
+    expect archived(accepted) == "a.sounding" and has(rejected, "b") and planned() == "7195 5357"
+  })
+}
+
 test "a signal lets it finish the sounding in hand, and no more" with scenarios {
   with_machine(() => {
     for name, clock in Map.of_pairs([("a", "09:00"), ("b", "09:15"), ("c", "09:30")]) {
