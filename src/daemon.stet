@@ -125,6 +125,9 @@ fn is_ignored(name: [u8], is_folder: Bool) -> Bool {
 }
 
 fn Daemon.handle_arrivals(edit self) {
+  // Nothing goes ahead of a file that the rest of its listing has to wait for.
+  claim before Daemon.handle(_, _) { Daemon.handle never returned :list_again }
+
   arrivals = @folder.arrivals()
   @patience.forget_all_but(Set.of(arrivals.map(arrival => copy arrival.name)))
   for arrival in arrivals {
@@ -157,6 +160,11 @@ fn Daemon.handle(edit self, arrival: Arrival) -> NextStep {
     after DropFolder.hold(_, _) returned some(_) {
       DropFolder.keep returned _ or DropFolder.set_aside returned _
     } and after Planner.consider(_, _, _) returned :accepted { plan_file.save returned _ }
+  }
+
+  // A sounding lets later ones go on only once it has been filed.
+  claim if succeeds and result is :go_on and arrival.contents is :sounding(_) {
+    DropFolder.move returned true
   }
 
   if not @folder.still_has(arrival) { return :go_on }

@@ -414,6 +414,32 @@ test "a sounding that's added to at any instant keeps its turn" with scenarios {
   })
 }
 
+test "soundings that are sent in order at any instant are judged in order" with scenarios {
+  with_machine(() => {
+    // The last may reuse a name that's already being dealt with.
+    last_name = each("z", "latest")
+    deliver("latest", scaled("09:00"))
+    process = start_command(command)
+    operation = each(1..=120)
+    (_, sent) = sim.pause_at_file_operation(
+      operation,
+      1s,
+      () => wait(1s),
+      _ => {
+        rename_onto("b", scaled("09:15"))
+        rename_onto(last_name, scaled("09:30", muf: "5.0"))
+      },
+    )
+
+    if operation == 120 { expect sent is none }  // So no operation was left out.
+    if sent is none { return }
+    wait(1s)
+    stop(process)
+    expect has(accepted, "b") and planned() == "3815 none"
+    expect left_in_drop() == ".keep accepted"
+  })
+}
+
 test "a signal lets it finish the sounding in hand, and no more" with scenarios {
   with_machine(() => {
     for name, clock in Map.of_pairs([("a", "09:00"), ("b", "09:15"), ("c", "09:30")]) {

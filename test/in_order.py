@@ -38,7 +38,9 @@ try:
         taken = datetime.datetime(2020, 1, 1) + datetime.timedelta(minutes=15 * number)
         text = f"time {taken.isoformat()}Z\nfoE 3\nfoF2 6\nMUF 9\n"
         (drop / f"{number}.sounding").write_text(text)
-        time.sleep(0.001)
+
+        # Each burst wakes the program, and is still arriving while it lists the folder.
+        time.sleep(0.2 if number % 20 == 19 else 0.0005)
 
     wait_until(lambda: len(list(drop.glob("*/*/*.sounding"))) == COUNT)
 finally:
