@@ -143,7 +143,7 @@ fn Daemon.handle_arrivals(edit self) {
 }
 
 // What to do about the rest of a listing. They wait for the next one if a file that may be the
-// oldest sounding is still to be read.
+// oldest sounding is still to be read or filed.
 type NextStep = go_on | list_again
 
 fn Daemon.handle(edit self, arrival: Arrival) -> NextStep {
@@ -167,19 +167,22 @@ fn Daemon.handle(edit self, arrival: Arrival) -> NextStep {
     DropFolder.move returned true
   }
 
-  if not @folder.still_has(arrival) { return :go_on }
+  if not @folder.still_has(arrival) {
+    return if arrival.may_hold_a_sounding() { :list_again } else { :go_on }
+  }
+
   if arrival.may_be_unfinished() and not @is_abandoned(arrival) {
-    return if arrival.met_disk_trouble() { :list_again } else { :go_on }
+    return if arrival.may_hold_a_sounding() { :list_again } else { :go_on }
   }
 
   held = @folder.hold(arrival) else return :list_again
-  match held.file.contents {
+  was_filed = match held.file.contents {
     :sounding(next) => @judge(held, next)
     :malformed(reason) => @reject(held, "{reason}")
     :unreadable(cause) => @reject(held, "it can't be read: {cause}")
   }
 
-  :go_on
+  if was_filed { :go_on } else { :list_again }
 }
 
 fn Daemon.is_abandoned(edit self, arrival: Arrival) -> Bool {
@@ -187,7 +190,8 @@ fn Daemon.is_abandoned(edit self, arrival: Arrival) -> Bool {
   has_stalled and not @folder.is_known_to_be_open(arrival)
 }
 
-fn Daemon.judge(edit self, held: Held, next: Sounding) {
+// Returns whether the file was filed.
+fn Daemon.judge(edit self, held: Held, next: Sounding) -> Bool {
   // The plan file is only written for a sounding that has just been accepted.
   claim before plan_file.save(_, made) {
     last Planner.consider returned :accepted and made.sounding == next
@@ -215,10 +219,13 @@ fn Daemon.judge(edit self, held: Held, next: Sounding) {
   }
 }
 
-fn Daemon.reject(self, held: Held, reason: Str) {
-  if @folder.set_aside(held, reason, today()) {
+fn Daemon.reject(self, held: Held, reason: Str) -> Bool {
+  was_filed = @folder.set_aside(held, reason, today())
+  if was_filed {
     logging.warn("rejected", [("file", "{held.name()}"), ("reason", "{reason}")])
   }
+
+  was_filed
 }
 
 fn Daemon.publish(self) {

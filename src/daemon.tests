@@ -116,7 +116,7 @@ fn handle_after(change: fn()) {
   var daemon = new_daemon()
   listed = daemon.folder.arrivals().remove(0)
   change()
-  expect daemon.handle(listed) == :go_on
+  expect daemon.handle(listed) == :list_again
   expect daemon.planner.current is none and not io.exists("plan")
 }
 

@@ -40,9 +40,19 @@ pub fn Arrival.may_be_unfinished(self) -> Bool {
   }
 }
 
-// Whether the machine was at fault and not the file, so that another try may well work.
-pub fn Arrival.met_disk_trouble(self) -> Bool {
-  @contents is :unreadable(cause) and cause is not :denied | :too_large | :changed
+// Whether it has a sounding, or may well turn out to, since the machine was at fault and not the
+// file.
+pub fn Arrival.may_hold_a_sounding(self) -> Bool {
+  match @contents {
+    :sounding(_) => true
+    :malformed(_) => false
+    :unreadable(cause) => cause is not :denied | :too_large | :changed
+  }
+}
+
+// Older soundings have earlier turns, and files with no sounding are ahead of them all.
+fn Arrival.turn(self) -> Int {
+  if @contents is :sounding(scaled) { scaled.taken.seconds() } else { Int.min_value() }
 }
 
 pub fn DropFolder.new(top: Path) -> DropFolder { DropFolder { top } }
@@ -74,18 +84,25 @@ fn name_before_hold(name: Str) -> Str? {
   if rest.is_empty() or rest.starts_with(".") { none } else { rest }
 }
 
-// Reads the files that are waiting. They're returned oldest sounding first, whatever their names,
-// so that a backlog is judged as it would have been when it arrived. Those with no sounding are
-// ahead of them all.
+// Reads the files that are waiting. They're returned in turn, whatever their names, so that a
+// backlog is judged as it would have been when it arrived.
 pub fn DropFolder.arrivals(self) -> List<Arrival> {
-  names = io.list_names(@top).filter(name => is_sounding_name(name))
+  names = @sounding_names()
   var found = names.filter_map(name => @look_at(name))
-  found.sort_by(arrival => match arrival.contents {
-    :sounding(scaled) => scaled.taken.seconds()
-    :malformed(_) | :unreadable(_) => Int.min_value()
-  })
 
+  // A listing takes time, and can miss one new file and yet see a later one. A second listing has
+  // all that came before those were read. Whatever should follow one that was missed has to wait.
+  listed = Set.of(names)
+  missed = @sounding_names().filter(name => not listed.has(name)).filter_map(name => @look_at(name))
+  turns = missed.filter(late => late.may_hold_a_sounding()).map(late => late.turn())
+  if turns.min() is some(first) { found.retain(arrival => arrival.turn() <= first) }
+
+  found.sort_by(arrival => arrival.turn())
   found
+}
+
+fn DropFolder.sounding_names(self) -> List<Text> {
+  io.list_names(@top).filter(name => is_sounding_name(name))
 }
 
 // Returns none if it has gone, or isn't a regular file.
@@ -151,10 +168,11 @@ fn DropFolder.free_held_name(self, name: Str) -> Text {
   }
 }
 
-pub fn DropFolder.keep(self, held: Held, today: time.Date) {
+// Returns false if the file has gone or changed.
+pub fn DropFolder.keep(self, held: Held, today: time.Date) -> Bool {
   folder: Path = "{@top}/accepted/{today}"
   io.make_folders(folder)
-  _ = @move(held.file, "{folder}/{name_in(folder, held)}")
+  @move(held.file, "{folder}/{name_in(folder, held)}")
 }
 
 // Returns false if the file has gone or changed, so that the reason is no longer about it.

@@ -55,7 +55,7 @@ test "a file may have 1 MiB, and no more" {
 test "a name that's used again replaces nothing" {
   for clock in ["09:00", "09:15", "09:30"] {
     arrive("a.sounding", clock)
-    folder().keep(hold_first(), today)
+    expect folder().keep(hold_first(), today)
   }
 
   expect io.list_names("drop/accepted/2027-01-07").join(" ")
@@ -111,7 +111,7 @@ test "a held file that its writer adds to stays for another turn" {
   writer = io.open_to_write("drop/a.sounding")
   held = hold_first()
   writer.add("MUF 5.0\n")
-  folder().keep(held, today)
+  expect not folder().keep(held, today)
   expect not folder().set_aside(held, "it's wrong", today)
   expect waiting() == held.file.name and io.list_names("drop/rejected/2027-01-07").is_empty()
 }

@@ -395,7 +395,7 @@ test "a sounding that's added to at any instant keeps its turn" with scenarios {
     deliver("a", scaled("09:00"))
     deliver("b", scaled("09:15", fo_f2: "12.0", muf: "5.0"))
     process = start_command(command)
-    operation = each(1..=120)
+    operation = each(1..=200)
     (_, changed) = sim.pause_at_file_operation(
       operation,
       1s,
@@ -407,7 +407,7 @@ test "a sounding that's added to at any instant keeps its turn" with scenarios {
       },
     )
 
-    if operation == 120 { expect changed is none }  // So no operation was left out.
+    if operation == 200 { expect changed is none }  // So no operation was left out.
     wait(1s)
     stop(process)
     expect archived(accepted) == "a.sounding" and has(rejected, "b") and planned() == "7195 5357"
@@ -420,7 +420,7 @@ test "soundings that are sent in order at any instant are judged in order" with 
     last_name = each("z", "latest")
     deliver("latest", scaled("09:00"))
     process = start_command(command)
-    operation = each(1..=120)
+    operation = each(1..=200)
     (_, sent) = sim.pause_at_file_operation(
       operation,
       1s,
@@ -431,7 +431,7 @@ test "soundings that are sent in order at any instant are judged in order" with 
       },
     )
 
-    if operation == 120 { expect sent is none }  // So no operation was left out.
+    if operation == 200 { expect sent is none }  // So no operation was left out.
     if sent is none { return }
     wait(1s)
     stop(process)
