@@ -186,6 +186,22 @@ test "a writer that keeps its file open may pause for as long as it likes" with 
   })
 }
 
+test "a writer may correct its file before it closes it" with scenarios {
+  with_machine(() => {
+    process = start_watching()
+    main_host().run_function(() => {
+      file = io.open_to_write("drop/a.sounding")
+      file.add(scaled("09:00", muf: "9.0"))
+      wait(1s)
+      file.write_at(0, scaled("09:00", muf: "5.0"))
+    })
+
+    wait(1s)
+    expect has(accepted, "a") and planned() == "3815 none"
+    stop(process)
+  })
+}
+
 test "a file that can't be read holds up no others, and is set aside in the end" with scenarios {
   with_machine(() => {
     process = start_watching()
