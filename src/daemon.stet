@@ -155,6 +155,12 @@ fn Daemon.handle(edit self, arrival: Arrival) -> NextStep {
       and if arrival.may_be_unfinished() { last Daemon.is_abandoned(_, arrival) returned true }
   }
 
+  // However whole a file looks, it isn't taken from a writer that has it open without a wait.
+  claim before DropFolder.hold(_, _) {
+    last DropFolder.is_known_to_be_open(_, arrival) returned false
+      or (not arrival.may_be_unfinished() and last Patience.has_run_out returned true)
+  }
+
   // No sounding is passed over once it's held, and none is accepted without a fresh plan.
   claim if succeeds {
     after DropFolder.hold(_, _) returned some(_) {

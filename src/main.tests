@@ -202,6 +202,28 @@ test "a writer may correct its file before it closes it" with scenarios {
   })
 }
 
+test "whatever an open file has so far, the verdict is on what it's closed with" with scenarios {
+  with_machine(() => {
+    process = start_watching()
+    whole = "{scaled("09:00", muf: "5.0")}foEs 4.1\n"
+    draft = each(whole, scaled("09:00"), scaled("09:00", muf: "-"), scaled("23:00"))
+    main_host().run_function(() => {
+      file = io.open_to_write("drop/a.sounding")
+      for byte in draft.bytes {
+        file.add([byte])
+        wait(1s)
+      }
+
+      file.write_at(0, whole)
+    })
+
+    wait(1s)
+    stop(process)
+    expect filed(accepted) == [whole] and planned() == "3815 none"
+    expect process.stderr().count("file=") == 1
+  })
+}
+
 test "a file that can't be read holds up no others, and is set aside in the end" with scenarios {
   with_machine(() => {
     process = start_watching()
