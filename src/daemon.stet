@@ -152,13 +152,14 @@ fn Daemon.handle(edit self, arrival: Arrival) -> NextStep {
   claim before DropFolder.hold(_, taken) {
     taken == arrival
       and last DropFolder.still_has(_, arrival) returned true
-      and if arrival.may_be_unfinished() { last Daemon.is_abandoned(_, arrival) returned true }
+      and if arrival.may_be_unfinished() { last Patience.has_run_out(_, arrival, _) returned true }
   }
 
   // However whole a file looks, it isn't taken from a writer that has it open without a wait.
   claim before DropFolder.hold(_, _) {
     last DropFolder.is_known_to_be_open(_, arrival) returned false
-      or (not arrival.may_be_unfinished() and last Patience.has_run_out returned true)
+      or (not arrival.may_be_unfinished()
+        and last Patience.has_run_out(_, arrival, _) returned true)
   }
 
   // No sounding is passed over once it's held, and none is accepted without a fresh plan.
@@ -173,11 +174,8 @@ fn Daemon.handle(edit self, arrival: Arrival) -> NextStep {
     DropFolder.move returned true
   }
 
-  if not @folder.still_has(arrival) {
-    return if arrival.may_hold_a_sounding() { :list_again } else { :go_on }
-  }
-
-  if arrival.may_be_unfinished() and not @is_abandoned(arrival) {
+  // A writer may finish the file and close it after it was read, so `still_has` comes second.
+  if not (@is_ready(arrival) and @folder.still_has(arrival)) {
     return if arrival.may_hold_a_sounding() { :list_again } else { :go_on }
   }
 
@@ -191,9 +189,13 @@ fn Daemon.handle(edit self, arrival: Arrival) -> NextStep {
   if was_filed { :go_on } else { :list_again }
 }
 
-fn Daemon.is_abandoned(edit self, arrival: Arrival) -> Bool {
-  has_stalled = @patience.has_run_out(arrival.name, arrival.stat, Clock.monotonic())
-  has_stalled and not @folder.is_known_to_be_open(arrival)
+// Whether its writer is done with the file, or has been waited for long enough.
+fn Daemon.is_ready(edit self, arrival: Arrival) -> Bool {
+  has_stalled = @patience.has_run_out(arrival, Clock.monotonic())
+  is_open = @folder.is_known_to_be_open(arrival)
+
+  // A sounder that never closes its files mustn't cost the net its plans.
+  if arrival.may_be_unfinished() { has_stalled and not is_open } else { has_stalled or not is_open }
 }
 
 // Returns whether the file was filed.

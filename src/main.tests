@@ -224,6 +224,31 @@ test "whatever an open file has so far, the verdict is on what it's closed with"
   })
 }
 
+test "a sounding that's never closed is taken after a minute, and keeps its turn" with scenarios {
+  with_machine(() => {
+    process = start_watching()
+    trailer = each("", "# all is well\n")
+    main_host().run_function(() => {
+      file = io.open_to_write("drop/a.sounding")
+      file.add(scaled("09:00"))
+      io.save("drop/b.sounding", scaled("09:15", muf: "5.0"))
+      for seconds in 5..=75 by 5 {
+        wait(5s)
+        if seconds < 60 {
+          expect io.exists("drop/a.sounding") and io.exists("drop/b.sounding")
+        }
+
+        file.add(trailer)
+      }
+
+      expect io.list_names("drop").join(" ") == ".keep accepted"
+    })
+
+    expect has(accepted, "a") and has(accepted, "b") and planned() == "3815 none"
+    stop(process)
+  })
+}
+
 test "a file that can't be read holds up no others, and is set aside in the end" with scenarios {
   with_machine(() => {
     process = start_watching()

@@ -62,6 +62,14 @@ is_planned 3815 none || fail "half of a file was read"
 printf '9.8\n' >> drop/d.sounding
 eventually is_planned 7195 5357
 
+# It waits for a writer that has its file open, even if the file looks whole.
+exec 3> drop/e.sounding
+scaled 10:15 3.0 5.0 >&3
+sleep 0.5
+is_planned 7195 5357 || fail "a file was taken from its writer"
+exec 3>&-
+eventually is_planned 3815 none
+
 timeout 5 "$PROGRAM" --config net.json --drop drop --plan other.txt 2> second || true
 grep -q 'another replanner' second || fail "a second copy started"
 
