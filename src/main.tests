@@ -423,6 +423,23 @@ test "a sounding that was planned from outlives a crash and the reuse of its nam
   })
 }
 
+test "a verdict is in the log, whenever the program is killed" with scenarios {
+  with_machine(() => {
+    first = start_watching()
+    (verdict, muf) = each(("accepted", "9.0"), ("rejected", "999.9"))
+    rename_onto("a", scaled("09:00", muf: muf))
+    operation = each(1..=100)
+    (_, killed) = sim.pause_at_file_operation(operation, 1s, () => wait(1s), _ => kill())
+    if operation == 100 { expect killed is none }  // So no operation was left out.
+    if killed is none { return }
+
+    second = start_watching()
+    wait(1s)
+    stop(second)
+    expect (first.stderr() + second.stderr()).contains(": {verdict} file=\"a.sounding\"")
+  })
+}
+
 test "a file may be withdrawn at any instant" with scenarios {
   with_machine(() => {
     process = start_watching()
