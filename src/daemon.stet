@@ -162,6 +162,10 @@ fn Daemon.handle(edit self, arrival: Arrival) -> NextStep {
         and last Patience.has_run_out(_, arrival, _) returned true)
   }
 
+  // A verdict is logged first, since no later run would log it once the file has moved.
+  claim before DropFolder.keep(_, _, _) { log_accepted called or logging.info called }
+  claim before DropFolder.set_aside(_, _, _, _) { logging.warn called }
+
   // No sounding is passed over once it's held, and none is accepted without a fresh plan.
   claim if succeeds {
     after DropFolder.hold(_, _) returned some(_) {
