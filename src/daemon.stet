@@ -232,12 +232,8 @@ fn Daemon.judge(edit self, held: Held, next: Sounding) -> Bool {
 }
 
 fn Daemon.reject(self, held: Held, reason: Str) -> Bool {
-  was_filed = @folder.set_aside(held, reason, today())
-  if was_filed {
-    logging.warn("rejected", [("file", "{held.name()}"), ("reason", "{reason}")])
-  }
-
-  was_filed
+  logging.warn("rejected", [("file", "{held.name()}"), ("reason", "{reason}")])
+  @folder.set_aside(held, reason, today())
 }
 
 fn Daemon.publish(self) {
