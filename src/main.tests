@@ -1,4 +1,5 @@
 // These tests run the real main on a simulated machine.
+import file_details
 import server/scenarios {
   CommandResult, HostProcess, becomes_true, kill, main_host, move_clock, power_loss, set_disk_fault,
   read_file, run_command, start_command, wait, write_file,
@@ -302,6 +303,19 @@ test "it doesn't start on a bad config, a missing folder or a file that isn't a 
     write_file("net.json", net_json.replace("100", "-1"))
     refusal = run_command(command)
     expect refusal.exit_code == 2 and refusal.stderr.contains("max_rate_khz_per_minute")
+  })
+}
+
+test "it doesn't start if a link leads the plan into the drop folder" with scenarios {
+  with_machine(() => {
+    target: Path = each("drop/plan.sounding", "onward")
+    main_host().run_function(() => {
+      file_details.make_symlink(target, "plan.txt")
+      file_details.make_symlink("drop/plan.sounding", "onward")
+    })
+
+    process = start_command(command)
+    expect process.wait_for_exit(1s) == 2 and left_in_drop() == ".keep"
   })
 }
 
