@@ -2,6 +2,7 @@
 //
 // Exits with 0 when it's told to stop, 1 if it can't go on, and 2 for a bad option or config.
 import cli
+import file_details
 import io
 import logging
 import settings
@@ -57,7 +58,8 @@ fn report_failure(exit_code: u8, message: LogLine) -> u8 {
 }
 
 fn serve(net: Config, drop_path: Path, plan_path: Path) -> u8 {
-  if io.is_within(plan_path, drop_path) {
+  // `is_within` wouldn't follow a link to a plan that hasn't been saved yet.
+  if io.is_within(file_details.resolve_link(plan_path), drop_path) {
     return report_failure(2, "the plan has to be outside the drop folder")
   }
 
