@@ -162,6 +162,11 @@ fn Daemon.handle(edit self, arrival: Arrival) -> NextStep {
         and last Patience.has_run_out(_, arrival, _) returned true)
   }
 
+  // A writer may finish the file and close it after it was read, so it's checked for changes last.
+  claim before DropFolder.hold(_, _) {
+    after DropFolder.is_known_to_be_open(_, _) returned _ { DropFolder.still_has returned true }
+  }
+
   // A verdict is logged first, since no later run would log it once the file has moved.
   claim before DropFolder.keep(_, _, _) { log_accepted called or logging.info called }
   claim before DropFolder.set_aside(_, _, _, _) { logging.warn called }
@@ -178,7 +183,6 @@ fn Daemon.handle(edit self, arrival: Arrival) -> NextStep {
     DropFolder.move returned true
   }
 
-  // A writer may finish the file and close it after it was read, so `still_has` comes second.
   if not (@is_ready(arrival) and @folder.still_has(arrival)) {
     return if arrival.may_hold_a_sounding() { :list_again } else { :go_on }
   }
