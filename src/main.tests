@@ -485,9 +485,10 @@ fn waiting_path(name: Str) -> Text? {
 
 test "a sounding that's added to at any instant keeps its turn" with scenarios {
   with_machine(() => {
-    // b is too far from a, but would pass if it were judged first.
+    // A bad b would pass if it were judged first, and a good one would make a look late.
+    is_b_good = each(false, true)
     deliver("a", scaled("09:00"))
-    deliver("b", scaled("09:15", fo_f2: "12.0", muf: "5.0"))
+    deliver("b", scaled("09:15", fo_f2: if is_b_good { "6.0" } else { "12.0" }, muf: "5.0"))
     process = start_command(command)
     operation = each(1..=200)
     (_, changed) = sim.pause_at_file_operation(
@@ -504,7 +505,11 @@ test "a sounding that's added to at any instant keeps its turn" with scenarios {
     if operation == 200 { expect changed is none }  // So no operation was left out.
     wait(1s)
     stop(process)
-    expect archived(accepted) == "a.sounding" and has(rejected, "b") and planned() == "7195 5357"
+    if is_b_good {
+      expect archived(accepted) == "a.sounding b.sounding" and planned() == "3815 none"
+    } else {
+      expect archived(accepted) == "a.sounding" and has(rejected, "b") and planned() == "7195 5357"
+    }
   })
 }
 
