@@ -3,7 +3,8 @@
 ## Open questions about the spec
 1. **Should the MUF be checked too?** The spec limits only how fast the critical frequencies move. So
    a sounding with good critical frequencies and a mis-scaled MUF is accepted, and sets the working
-   limit until the next one.
+   limit until the next one. A MUF of 90 for 9.0 sends the net to its highest channels, with no
+   warning. It could be held to a rate too, or to a multiple of foF2.
 2. **What is the working limit?** The spec doesn't say. It's taken to be 85% of the MUF, the usual
    optimum working frequency, rounded down to a kilohertz. The net can choose another percentage.
 3. **What makes one hour block differ from another?** A sounding says nothing about later hours, and
@@ -17,6 +18,20 @@
 6. **Does the sounder reuse a file name?** If so, it destroys any sounding that this program hasn't
    taken yet, as happens while it's stopped. Rule 7 can't cover that one, so a name for each is safer.
    Nor can rules 7 and 8 cover a sounder that keeps a file open, and rewrites it after it's filed.
+7. **How does the sounder show that a file is finished?** The format has no end mark, so a file with
+   all four lines is taken unless it's known to be open. Linux only tells that on a local disk, to the
+   file's owner or root. And a script that reopens the file for each line has any further lines set
+   aside as a second file. Writing under another name and then renaming is always safe. The
+   alternative is to delay every plan until its file has been quiet for a while.
+8. **Should a late sounding count?** One that comes after a newer one was accepted is rejected. So a
+   backlog that's copied in out of order, while the program runs, is mostly rejected. Stopping the
+   program for the copy avoids that.
+9. **Should the first sounding be trusted?** If its foF2 is 12 for 6.0, then at 100 kHz a minute its
+   plan stands for an hour, while good soundings are rejected. It could wait for a second that agrees.
+10. **Should a plan expire?** If the sounder falls silent, the last plan stays, with its sounding's
+    time, and nothing warns of it.
+11. **Could two replanners be given one plan file?** Only the drop folder is locked. With different
+    folders, each replaces the other's plan without a warning, even with an older one.
 
 ## Rules that must always hold
 1. Every channel in a plan is on the licensed list.
@@ -26,27 +41,33 @@
    exactly equals the limit is accepted.
 5. A rejected sounding changes nothing, and never becomes the one that later soundings are compared
    with.
-6. A half-written file is never taken for a sounding.
+6. A file that's cut off, or lacks one of its four lines, is never taken for a sounding. Nor is one
+   that's known to be open for writing, until its sounding has stayed the same for a minute.
 7. No sounding is lost, even by a crash or a power cut. It ends up accepted, or set aside with a
    reason.
 8. A file in `accepted/` or `rejected/` is the very one that was judged, even if its name is reused.
+9. Soundings that are finished oldest first are judged oldest first.
+10. Every verdict is logged before its file is moved.
 
 ## Other rules
 - The rate uses the times inside the soundings, to the second. One limit serves both layers, and the
   reason names foF2 if both broke it.
 - An hour with no usable channel, or only one, says `none`. A channel is never its own backup.
 - Until a sounding is accepted, the plan file has one line that says so.
-- A plan doesn't expire. If the sounder falls silent, the last plan stays, with its sounding's time.
 - An exact copy of the last accepted sounding goes to `accepted/`, and changes nothing.
 - A file that's incomplete or unreadable is set aside once it has been unchanged for a minute, unless
   it's known to be open for writing. Other soundings don't wait for it, except after a disk error.
+- Later soundings do wait for a whole one that's open, or that changes before it's filed.
+- A file that's judged again, after a crash or a change, is logged again.
 - A file over 1 MiB counts as unreadable.
 - A file is renamed to `.replanner-held.NUMBER.NAME` just before it's judged. One that a crash leaves
   there takes its turn with the others.
 - Other hidden files, subfolders, symbolic links and other names in the drop folder are left alone.
 - The folder is also listed every 10 seconds, so a network share works too.
 - DATE is the UTC day that a file was moved. A name that's taken there gets `.2`, `.3` and so on, and
-  one over 230 bytes is cut short. Old files are never deleted.
+  one over 230 bytes is cut short, where a byte that isn't UTF-8 counts as four. Old files are never
+  deleted.
+- `accepted/` and `rejected/` have to be on the drop folder's disk, and can't be links out of it.
 - It won't start if the drop folder is missing or has another replanner, or if the plan is inside that
   folder, can't be saved or would replace a file that isn't a plan. It exits if the folder is moved
   or removed.

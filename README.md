@@ -50,6 +50,10 @@ accepted one, or is dated over five minutes ahead of this machine's clock.
 The sounder may use one name every time, and each file still gets its own verdict. But a sounding
 that it overwrites before this program has taken it is gone, so use a new name for each if you can.
 
+A file that its writer has open is left until it's closed, or for about a minute once it has a whole
+sounding. That can't always be seen, as on a network share, so it's safest to write each file under
+another name and then rename it.
+
 The plan file begins with the last accepted sounding, and is all that the program remembers. The very
 first sounding has nothing to be compared with. If a wrong one got in, stop the program, remove the
 plan file and start it again.
@@ -69,7 +73,10 @@ plan file and start it again.
   file is handed over for `accepted/` only if its sounding was accepted and its plan saved, or it
   repeats the last accepted one. It's handed over for `rejected/` only if it was rejected or has no
   sounding, and it's moved only after a reason has been saved.
-- A file that seems unfinished isn't taken until it has been given up on.
+- A file that seems unfinished, or is known to be open for writing, isn't taken until its wait has run
+  out. One that's both isn't taken at all.
+- Once a sounding's turn has come, the rest of that listing waits until it has been filed.
+- A line is logged for a file before it's handed over to be filed.
 
 The proofs are about one run. They begin at the config and the soundings as they were parsed, and end
 at the calls that save and move files.
@@ -78,10 +85,11 @@ Checked as it runs: the ranges in the config and in each sounding, and that a fi
 since it was listed, both before it's renamed and before it's filed.
 
 Only tested: reading soundings and the config, the text of the plan file and reading it back after a
-restart, where a move puts a file, watching, the order of a backlog and which files wait for which,
-telling that a file is half-written and when to give up on it, the reasons, the log and its warnings.
-So is the rule that no sounding is lost. Simulations try disk errors, and put a kill, a power cut, a
-signal, a withdrawal or a reused name before each file operation. The scripts in test/ run the built
-program, and one races it with a sounder that uses one name.
+restart, where a move puts a file, that every waiting file is found and gets its turn, that the oldest
+comes first, telling that a file is half-written or open and how long to wait for it, the reasons, and
+what the log says. So is the rule that no sounding is lost. Simulations try disk errors, and put a
+kill, a power cut, a signal, a withdrawal, an added line, new soundings or a reused name before each
+file operation. The scripts in test/ run the built program, and race it with a sounder that uses one
+name and with one that sends in bursts.
 
 NOTES.md has the open questions about the spec, and the smaller rules.
