@@ -46,7 +46,7 @@
 7. No sounding is lost, even by a crash or a power cut. It ends up accepted, or set aside with a
    reason.
 8. A file in `accepted/` or `rejected/` is the very one that was judged, even if its name is reused.
-9. Soundings that are finished oldest first are judged oldest first.
+9. Soundings that are written one at a time, oldest first, are judged in that order.
 10. Every verdict is logged before its file is moved.
 
 ## Other rules
