@@ -30,6 +30,9 @@ expect_exit() {
 scaled() { printf 'time 2020-06-01T%s:00Z\nfoE 3.0\nfoF2 %s\nMUF %s\n' "$@"; }
 is_planned() { grep -Eq "^23-24 +$1 +$2\$" plan.txt; }
 
+# As a function, it looks for the day's folder afresh at each try.
+has_reason() { grep -q "$2" drop/rejected/*/"$1".sounding.reason; }
+
 pid=
 trap '[ -z "$pid" ] || kill "$pid"' EXIT
 echo '{"max_rate_khz_per_minute": 100, "channels": [{"khz": 3815}, {"khz": 5357}, {"khz": 7195}]}' > net.json
@@ -43,7 +46,7 @@ eventually is_planned 7195 5357
 scaled 09:15 7.501 5.0 > drop/b.part
 mv drop/b.part drop/b.sounding
 eventually grep -q 'rejected file="b.sounding"' log
-grep -q '101 kHz/min' drop/rejected/*/b.sounding.reason || fail "b has no reason"
+eventually has_reason b '101 kHz/min'
 is_planned 7195 5357 || fail "a rejected sounding changed the plan"
 
 scaled 09:30 3.0 7.0 > c
