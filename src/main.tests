@@ -55,6 +55,28 @@ fn planned() -> Text? {
   (try text.lines().last()).words().list()[1..].join(" ")
 }
 
+const example_net: [u8] = embed "../example/net.json"
+
+// Like `with_machine`, with the config in example/.
+fn with_example_net(scene: fn()) {
+  with_machine(() => {
+    write_file("net.json", example_net)
+    scene()
+  })
+}
+
+// A sounding of 2026-10-07, with its values in the order of its lines.
+fn sounded(clock: Str, fo_e: Str, fo_f2: Str, muf: Str) -> Text {
+  "time 2026-10-07T{clock}:00Z\nfoE {fo_e}\nfoF2 {fo_f2}\nMUF {muf}\n"
+}
+
+// Whether the plan has this working limit, and these channels in the row 09-10.
+fn has_plan(limit_khz: Int, channels: Str) -> Bool {
+  read_file("plan.txt") is some(text)
+    and text.contains("working limit of {limit_khz} kHz")
+    and planned_hours()[9] == channels
+}
+
 test "each sounding is accepted or rejected as it arrives, and logged" with scenarios {
   with_machine(() => {
     process = start_watching()
@@ -246,6 +268,25 @@ test "a sounding that's never closed is taken after a minute, and keeps its turn
     })
 
     expect has(accepted, "a") and has(accepted, "b") and planned() == "3815 none"
+    stop(process)
+  })
+}
+
+test "an open file's minute starts again when its sounding changes" with scenarios {
+  with_example_net(() => {
+    process = start_watching()
+    main_host().run_function(() => {
+      file = io.open_to_write("drop/a.sounding")
+      file.add(sounded("09:00", "2.8", "6.0", "19.0"))
+      wait(50s)
+      file.write_at(0, sounded("09:00", "2.8", "6.0", "15.0"))
+      wait(50s)
+      expect io.exists("drop/a.sounding")
+      wait(30s)
+      expect io.exists("drop/accepted/2027-01-07/a.sounding")
+    })
+
+    expect has_plan(12_750, "10200 7195")
     stop(process)
   })
 }

@@ -13,6 +13,25 @@ pub fn Patience.new() -> Patience { Patience {} }
 
 // Notes how far the file has got, and returns whether it has got no further for too long.
 pub fn Patience.has_run_out(edit self, file: Arrival, now: MonotonicTime) -> Bool {
+  // A sounding's wait runs out just when that same sounding has been seen for a minute.
+  claim if file.contents is :sounding(_) {
+    result
+      == ((old @sightings).get(file.name) is some(seen)
+        and seen.file.contents == file.contents
+        and now - seen.since >= 60s)
+  }
+
+  // Its minute starts again whenever anything else was seen last, and only then.
+  claim if file.contents is :sounding(_) {
+    @sightings.get(file.name) is some(noted)
+      and noted.file.contents == file.contents
+      and if (old @sightings).get(file.name) is some(seen) and seen.file.contents == file.contents {
+        noted.since == seen.since
+      } else {
+        noted.since == now
+      }
+  }
+
   if @sightings.get(file.name) is some(seen) and not has_progressed(seen.file, file) {
     return now - seen.since >= allowed_pause
   }
