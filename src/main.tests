@@ -126,6 +126,88 @@ test "the net's own percentage and rate are the ones that are used" with scenari
   })
 }
 
+const good_morning = sounded("09:00", "2.8", "6.0", "9.0")
+
+fn set_max_muf_percent(percent: Int) {
+  rest = example_net.utf8_lossy()
+  write_file("net.json", "\{\"max_muf_percent_of_fof2\": {percent},{rest.trim_prefix("\{")}")
+}
+
+test "a sounding with an impossible MUF is rejected, and changes nothing" with scenarios {
+  with_example_net(() => {
+    process = start_watching()
+    deliver("a", good_morning)
+    expect has_plan(7650, "7195 5330.5")
+
+    before = read_file("plan.txt")
+    deliver("b", sounded("09:15", "2.8", "7.5", "90"))
+    expect read_file("plan.txt") == before and has(rejected, "b")
+    expect reason_for("b")
+      == "its MUF of 90000 kHz is above 500% of its foF2 of 7500 kHz, which allows up to 37500 kHz\n"
+
+    // This would be too far from b.
+    deliver("c", sounded("09:30", "2.8", "3.0", "5.0"))
+    expect has(accepted, "c") and has_plan(4250, "3815 none")
+    stop(process)
+  })
+}
+
+test "even the first sounding's MUF has to be in bounds, and may equal either" with scenarios {
+  with_example_net(() => {
+    process = start_watching()
+    deliver("a", sounded("09:00", "2.8", "6.0", "30.001"))
+    deliver("b", sounded("09:15", "2.8", "6.0", "5.999"))
+    expect has(rejected, "a") and has(rejected, "b") and planned() is none
+    expect reason_for("b") == "its MUF of 5999 kHz is below its foF2 of 6000 kHz\n"
+
+    deliver("c", sounded("09:30", "2.8", "6.0", "30.0"))
+    expect has(accepted, "c") and has_plan(25_500, "10200 7195")
+    deliver("d", sounded("09:45", "2.8", "6.0", "6.0"))
+    expect has(accepted, "d") and has_plan(5100, "3815 none")
+    stop(process)
+  })
+}
+
+test "the net's own bound on the MUF is used exactly, and has a range" with scenarios {
+  with_example_net(() => {
+    set_max_muf_percent(160)
+    process = start_watching()
+    deliver("a", sounded("09:00", "2.8", "6.001", "9.602"))
+    deliver("b", sounded("09:15", "2.8", "6.001", "9.601"))
+    expect has(rejected, "a") and has(accepted, "b") and has_plan(8160, "7195 5330.5")
+    stop(process)
+
+    for percent in [99, 1001] {
+      set_max_muf_percent(percent)
+      refusal = run_command(command)
+      expect refusal.exit_code == 2 and refusal.stderr.contains("max_muf_percent_of_fof2")
+    }
+
+    for percent in [100, 1000] {
+      set_max_muf_percent(percent)
+      stop(start_watching())
+    }
+  })
+}
+
+test "a saved sounding stays the last accepted one under a tighter bound" with scenarios {
+  with_example_net(() => {
+    first = start_watching()
+    deliver("a", good_morning)
+    stop(first)
+    before = read_file("plan.txt")
+
+    set_max_muf_percent(120)
+    second = start_watching()
+    deliver("again", good_morning)
+    deliver("b", sounded("09:15", "2.8", "6.0", "9.0"))
+    expect read_file("plan.txt") == before and has(accepted, "again")
+    expect reason_for("b")
+      == "its MUF of 9000 kHz is above 120% of its foF2 of 6000 kHz, which allows up to 7200 kHz\n"
+    stop(second)
+  })
+}
+
 test "a plan is a warning if even one hour lacks a backup" with scenarios {
   (hours, logged) = each(
     (`"to_hour": 24`, `info: replanned channels="00-24 5357/3815"`),
