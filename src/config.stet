@@ -1,7 +1,7 @@
 // What the net has chosen: its licensed channels and its limits.
 import json { Json }
 import time
-import ./screening { Rate }
+import ./screening { MufPercent, Rate }
 
 // In kilohertz. It has a decimal place for channels such as 5330.5.
 pub type Frequency = Decimal(1) where it > 0
@@ -19,6 +19,7 @@ pub data Config {
   channels: Channels,
   max_rate_khz_per_minute: Rate,
   working_percent_of_muf: Percent = 85,
+  max_muf_percent_of_fof2: MufPercent = 500,
 }
 
 pub Config is Json

@@ -24,6 +24,17 @@ claim before Planner.consider(judge, _, _) {
   any settings.json_file<Config>(_, _) returned net { judge.net == net }
 }
 
+// No new sounding sets the plan with a MUF outside the net's bounds.
+claim before plan_file.save(_, made) {
+  if Planner.consider called {
+    any settings.json_file<Config>(_, _) returned net {
+      made.sounding.fo_f2 * 100
+        <= made.sounding.muf * 100
+        <= made.sounding.fo_f2 * net.max_muf_percent_of_fof2
+    }
+  }
+}
+
 // Nothing else writes the plan file, or moves or removes a sounding.
 claim never uses files except [
   files.read,

@@ -31,6 +31,13 @@ pub fn Planner.consider(edit self, next: Sounding, now: Moment) -> Verdict {
     identical(self, old self)
   }
 
+  // Whatever its MUF says, a new sounding can't put the working limit far above what the F2 layer
+  // could reflect, or cost the net a channel that's within its share of foF2.
+  claim if result is :accepted {
+    @current is some(made)
+      and next.fo_f2 * @net.working_percent_of_muf / 100 <= made.limit_khz <= next.fo_f2 * 10
+  }
+
   last = @last_accepted()
   if last == next { return :repeat }
   if screening.rejection(next, last, @net.max_rate_khz_per_minute, now) is some(reason) {

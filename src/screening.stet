@@ -4,6 +4,9 @@ import ./sounding { Field, Kilohertz, Sounding }
 // In kilohertz per minute.
 pub type Rate = Int where it >= 0
 
+// The highest MUF that's believed, as a percentage of the same sounding's foF2.
+pub type MufPercent = Int where 100 <= it <= 1000
+
 // How far the sounder's clock may be ahead of ours. A sounding from the future would pass the rate
 // check easily, and then make every real one look old.
 const clock_tolerance = 5m
