@@ -1,10 +1,6 @@
 # Notes
 
 ## Open questions about the spec
-1. **Should the MUF be checked too?** The spec limits only how fast the critical frequencies move. So
-   a sounding with good critical frequencies and a mis-scaled MUF is accepted, and sets the working
-   limit until the next one. A MUF of 90 for 9.0 sends the net to its highest channels, with no
-   warning. It could be held to a rate too, or to a multiple of foF2.
 2. **What is the working limit?** The spec doesn't say. It's taken to be 85% of the MUF, the usual
    optimum working frequency, rounded down to a kilohertz. The net can choose another percentage.
 3. **What makes one hour block differ from another?** A sounding says nothing about later hours, and
@@ -48,10 +44,13 @@
 8. A file in `accepted/` or `rejected/` is the very one that was judged, even if its name is reused.
 9. Soundings that are written one at a time, oldest first, are judged in that order.
 10. Every verdict is logged before its file is moved.
+11. No sounding is accepted with a MUF outside the net's bounds.
 
 ## Other rules
 - The rate uses the times inside the soundings, to the second. One limit serves both layers, and the
   reason names foF2 if both broke it.
+- The MUF is checked last, so any other reason to reject a sounding is the one that's given.
+- The bounds on the MUF are for new soundings. The one in the plan file stays, whatever they are.
 - An hour with no usable channel, or only one, says `none`. A channel is never its own backup.
 - Until a sounding is accepted, the plan file has one line that says so.
 - An exact copy of the last accepted sounding goes to `accepted/`, and changes nothing.

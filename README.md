@@ -3,7 +3,8 @@
 Watches the folder where an ionosonde writes scaled soundings, and makes a fresh frequency plan for a
 radio net from each one. For every hour it picks the highest licensed channel that isn't above the
 working limit, and the next highest as a backup. A sounding whose foE or foF2 has moved faster than
-the net allows is set aside with a reason, and changes nothing. It runs on Linux.
+the net allows, or whose MUF is impossible, is set aside with a reason, and changes nothing. It runs
+on Linux.
 
 ## Try it
 
@@ -27,11 +28,16 @@ It's read at the start, and the saved plan is then made again, so restart after 
     {
       "max_rate_khz_per_minute": 100,
       "working_percent_of_muf": 85,
+      "max_muf_percent_of_fof2": 500,
       "channels": [{"khz": 5330.5}, {"khz": 7195, "from_hour": 6, "to_hour": 18}]
     }
 
 The working limit is that percentage of the MUF, and 85 is the default. A channel is licensed all
 day unless it has hours, which are UTC and may run past midnight.
+
+A sounding is rejected if its MUF is below its own foF2, or above `max_muf_percent_of_fof2` percent of
+it. That's a whole number from 100 to 1000, and 500 by default. A wrong MUF inside those bounds goes
+unnoticed, and sets the working limit.
 
 ## A sounding
 It's a file in the drop folder whose name ends in `.sounding`. The frequencies are in MHz, from 0.001
@@ -64,9 +70,9 @@ plan file and start it again.
   far as there are any.
 - That sounding is the one that has just been accepted or, at the start, the one that was read from
   the plan file. Every accepted sounding gets its plan saved, unless the program fails first.
-- A sounding is accepted exactly when it's at most five minutes ahead of the clock and, unless it's
-  the first, is newer than the last accepted one and has both critical frequencies within the
-  config's rate. A change that equals the limit is within it.
+- A sounding is accepted exactly when its MUF is within the config's bounds, it's at most five minutes
+  ahead of the clock and, unless it's the first, it's newer than the last accepted one and has both
+  critical frequencies within the config's rate. A value that equals a limit is within it.
 - An accepted sounding becomes the basis of the next comparison, and nothing else changes that while
   the program runs. No plan is saved for one that isn't accepted.
 - What's judged is what was read from a file after it was renamed to a private, hidden name. That

@@ -114,7 +114,7 @@ test "the net's own percentage and rate are the ones that are used" with scenari
     write_file("net.json", net_json.replace("100,", `10, "working_percent_of_muf": 70,`))
     first = start_watching()
     deliver("a", scaled("09:00"))
-    deliver("b", scaled("09:15", fo_f2: "6.151", muf: "5.0"))
+    deliver("b", scaled("09:15", fo_f2: "6.151", muf: "7.0"))
     expect planned() == "5357 3815" and has(rejected, "b")
     expect read_file("plan.txt") is some(text) and text.contains("working limit of 6300 kHz")
     stop(first)
@@ -233,8 +233,8 @@ test "a malformed, late or postdated file is set aside, and a repeat isn't" with
     deliver("a", scaled("09:15"))
     deliver("again", scaled("09:15"))
     deliver("bad", scaled("09:30", muf: "999.9"))
-    deliver("late", scaled("09:00", muf: "5.0"))
-    deliver("ahead", scaled("13:00", muf: "5.0"))
+    deliver("late", scaled("09:00", muf: "6.0"))
+    deliver("ahead", scaled("13:00", muf: "6.0"))
     expect has(accepted, "again") and planned() == "7195 5357"
     expect reason_for("bad") == "its MUF isn't 0.001 to 300 MHz, in at most three places\n"
     expect reason_for("late")
@@ -298,7 +298,7 @@ test "a writer may correct its file before it closes it" with scenarios {
       file = io.open_to_write("drop/a.sounding")
       file.add(scaled("09:00", muf: "9.0"))
       wait(1s)
-      file.write_at(0, scaled("09:00", muf: "5.0"))
+      file.write_at(0, scaled("09:00", muf: "6.0"))
     })
 
     wait(1s)
@@ -310,7 +310,7 @@ test "a writer may correct its file before it closes it" with scenarios {
 test "whatever an open file has so far, the verdict is on what it's closed with" with scenarios {
   with_machine(() => {
     process = start_watching()
-    whole = "{scaled("09:00", muf: "5.0")}foEs 4.1\n"
+    whole = "{scaled("09:00", muf: "6.0")}foEs 4.1\n"
     draft = each(whole, scaled("09:00"), scaled("09:00", muf: "-"), scaled("23:00"))
     main_host().run_function(() => {
       file = io.open_to_write("drop/a.sounding")
@@ -336,7 +336,7 @@ test "a sounding that's never closed is taken after a minute, and keeps its turn
     main_host().run_function(() => {
       file = io.open_to_write("drop/a.sounding")
       file.add(scaled("09:00"))
-      io.save("drop/b.sounding", scaled("09:15", muf: "5.0"))
+      io.save("drop/b.sounding", scaled("09:15", muf: "6.0"))
       for seconds in 5..=75 by 5 {
         wait(5s)
         if seconds < 60 {
@@ -378,7 +378,7 @@ test "a file that can't be read holds up no others, and is set aside in the end"
     process = start_watching()
     deliver("a", scaled("09:00") + "\n".repeat(1 << 20))
     expect planned() is none
-    deliver("b", scaled("09:15", muf: "5.0"))
+    deliver("b", scaled("09:15", muf: "6.0"))
     expect has(accepted, "b") and has("drop", "a")
 
     wait(70s)
@@ -392,11 +392,11 @@ test "a restart remembers the last accepted sounding, and takes up a new licence
   with_machine(() => {
     first = start_watching()
     deliver("a", scaled("09:00"))
-    deliver("b", scaled("09:15", fo_f2: "12.0"))
+    deliver("b", scaled("09:15", fo_f2: "2.0"))
     stop(first)
 
     write_file("net.json", net_json.replace("7195", "7100"))
-    deliver("c", scaled("09:30", fo_f2: "12.0", muf: "5.0"))
+    deliver("c", scaled("09:30", fo_f2: "2.0", muf: "5.0"))
     second = start_watching()
     wait(1s)
     expect has(rejected, "c") and planned() == "7100 5357"
@@ -502,10 +502,10 @@ test "a name that's reused at any instant gets no file another's verdict" with s
     main_host().edit_disk(disk => { disk.supports_new_renames = not is_like_nfs })
     process = start_watching()
     deliver("latest", scaled("09:00"))
-    deliver("wrong", scaled("09:01", fo_f2: "12.0"))
+    deliver("wrong", scaled("09:01", fo_f2: "2.0"))
     var kept = filed(accepted), set_aside = filed(rejected)
 
-    (good, bad) = (scaled("09:15", muf: "5.0"), scaled("09:16", fo_f2: "12.0"))
+    (good, bad) = (scaled("09:15", muf: "6.0"), scaled("09:16", fo_f2: "2.0"))
     (first, second) = each((good, bad), (bad, good))
     rename_onto("latest", first)
     operation = each(1..=80)
@@ -535,7 +535,7 @@ test "a name that's reused at any instant gets no file another's verdict" with s
 test "a sounding that was planned from outlives a crash and the reuse of its name" with scenarios {
   with_machine(() => {
     _ = start_watching()
-    (first, second) = (scaled("09:00"), scaled("09:15", muf: "5.0"))
+    (first, second) = (scaled("09:00"), scaled("09:15", muf: "6.0"))
     rename_onto("latest", first)
     (operation, cuts_power) = (each(1..=80), each(false, true))
     (_, crashed) = sim.pause_at_file_operation(
@@ -611,7 +611,7 @@ test "a sounding that's added to at any instant keeps its turn" with scenarios {
     // A bad b would pass if it were judged first, and a good one would make a look late.
     is_b_good = each(false, true)
     deliver("a", scaled("09:00"))
-    deliver("b", scaled("09:15", fo_f2: if is_b_good { "6.0" } else { "12.0" }, muf: "5.0"))
+    deliver("b", scaled("09:15", fo_f2: if is_b_good { "6.0" } else { "2.0" }, muf: "6.0"))
     process = start_command(command)
     operation = each(1..=200)
     (_, changed) = sim.pause_at_file_operation(
@@ -649,7 +649,7 @@ test "soundings that are sent in order at any instant are judged in order" with 
       () => wait(1s),
       _ => {
         rename_onto("b", scaled("09:15"))
-        rename_onto(last_name, scaled("09:30", muf: "5.0"))
+        rename_onto(last_name, scaled("09:30", muf: "6.0"))
       },
     )
 
@@ -695,7 +695,7 @@ test "a file is filed under the UTC day that it's moved" with scenarios {
     deliver("a", scaled("09:00"))
     move_clock(1m)
     deliver("b", scaled("09:15"))
-    deliver("c", scaled("09:16", fo_f2: "12.0"))
+    deliver("c", scaled("09:16", fo_f2: "2.0"))
     expect has(accepted, "a")
       and has("drop/accepted/2027-01-08", "b")
       and has("drop/rejected/2027-01-08", "c")
@@ -713,7 +713,7 @@ test "a full disk stops it, and the sounding waits for the next run" with scenar
     deliver("a", scaled("09:00"))
     stop(first)
 
-    deliver("b", scaled("09:15", muf: "5.0"))
+    deliver("b", scaled("09:15", muf: "6.0"))
     set_disk_fault(:full)
     expect run_command(command).exit_code == 1
     expect has("drop", "b") and planned() == "7195 5357"
@@ -733,19 +733,21 @@ data Step { gap: Gap, fo_e: Notch, fo_f2: Notch, muf: Notch, restarts_with: Choi
 type Steps = List<Step> where it.size <= 12
 
 // What a net may choose. Only 5357 kHz has hours, and it's licensed for `span` of them.
-data Choices { rate: Notch, percent: Percent, from_hour: time.Hour, span: Span }
+data Choices { rate: Notch, max_muf: Notch, percent: Percent, from_hour: time.Hour, span: Span }
 type Percent = Int where 1 <= it <= 100
 type Span = Int where 1 <= it <= 23
 
 fn Choices.khz_per_minute(self) -> Int { 50 * @rate }
+fn Choices.max_muf_percent(self) -> Int { 150 * @max_muf }
 
 fn start_with(net: Choices) -> HostProcess {
   hours = "\"from_hour\": {net.from_hour}, \"to_hour\": {(net.from_hour + net.span) % 24}"
+  percents = "\"working_percent_of_muf\": {net.percent}, \"max_muf_percent_of_fof2\": {net.max_muf_percent()}"
   write_file(
     "net.json",
     net_json
       .replace("5357", "5357, {hours}")
-      .replace("100,", "{net.khz_per_minute()}, \"working_percent_of_muf\": {net.percent},"),
+      .replace("100,", "{net.khz_per_minute()}, {percents},"),
   )
   start_watching()
 }
@@ -788,19 +790,23 @@ test "it matches a simple model, for any config and with or without restarts" (
       clock = "{(minute / 60).zero_pad(2)}:{(minute % 60).zero_pad(2)}"
       deliver("{index}", scaled(clock, "{step.fo_f2}", "{2 * step.muf}", "{step.fo_e}"))
 
+      is_muf_possible = 100 * step.fo_f2 <= 200 * step.muf <= net.max_muf_percent() * step.fo_f2
       is_kept = match last {
-        none => true
+        none => is_muf_possible
         some((then, was)) => {
           moved = 1000 * max((step.fo_e - was.fo_e).abs(), (step.fo_f2 - was.fo_f2).abs())
-          moved <= net.khz_per_minute() * (minute - then) and (minute > then or step.muf == was.muf)
+          moved <= net.khz_per_minute() * (minute - then)
+            and if minute > then { is_muf_possible } else { step.muf == was.muf }
         }
       }
 
       if is_kept { last = (minute, step) }
       expect has(accepted, "{index}") == is_kept and has(rejected, "{index}") == not is_kept
 
-      (_, basis) = last else panic("the first sounding is accepted")
-      expect planned_hours() == model_plan(net, 2000 * basis.muf)
+      match last {
+        none => expect planned() is none
+        some((_, basis)) => expect planned_hours() == model_plan(net, 2000 * basis.muf)
+      }
     }
 
     stop(process)

@@ -23,7 +23,8 @@ pub fn Planner.last_accepted(self) -> Sounding? { @current?.sounding }
 
 pub fn Planner.consider(edit self, next: Sounding, now: Moment) -> Verdict {
   claim (result is :accepted)
-    == screening.is_believable(next, old @last_accepted(), @net.max_rate_khz_per_minute, now)
+    == (screening.can_follow(next, old @last_accepted(), @net.max_rate_khz_per_minute, now)
+      and screening.is_muf_in_bounds(next, @net.max_muf_percent_of_fof2))
   claim (result is :repeat) == (old @last_accepted() == next)
   claim if result is :accepted {
     @last_accepted() == next and @net == old @net
@@ -40,7 +41,9 @@ pub fn Planner.consider(edit self, next: Sounding, now: Moment) -> Verdict {
 
   last = @last_accepted()
   if last == next { return :repeat }
-  if screening.rejection(next, last, @net.max_rate_khz_per_minute, now) is some(reason) {
+  rate_limit = @net.max_rate_khz_per_minute
+  if screening.rejection(next, last, rate_limit, @net.max_muf_percent_of_fof2, now)
+      is some(reason) {
     return :rejected(reason)
   }
 

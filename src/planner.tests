@@ -22,8 +22,8 @@ test "each accepted sounding makes a fresh plan" {
 
 test "later soundings are compared with the last accepted one, and not with a rejected one" {
   var planner = Planner.new(net, at(0, 6000))
-  expect planner.consider(at(15, 12_000, muf: 5000), now) is :rejected(_)
-  expect planner.consider(at(30, 12_000, muf: 5000), now) is :rejected(_)
+  expect planner.consider(at(15, 2000, muf: 5000), now) is :rejected(_)
+  expect planner.consider(at(30, 2000, muf: 5000), now) is :rejected(_)
   expect planner.primary() == 7195
   expect planner.consider(at(45, 6100), now) == :accepted
 }

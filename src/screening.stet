@@ -15,6 +15,8 @@ pub type Rejection =
   | from_the_future
   | not_newer(last_taken: Moment)
   | too_fast(field: Field, change: Change, limit: Rate)
+  | muf_too_low(muf: Kilohertz, fo_f2: Kilohertz)
+  | muf_too_high(muf: Kilohertz, fo_f2: Kilohertz, limit: MufPercent)
 
 // How one critical frequency has moved between two soundings.
 pub data Change { from: Kilohertz, to: Kilohertz, elapsed: Duration } where elapsed > 0s
@@ -31,6 +33,8 @@ pub Rejection is Shown {
       :not_newer(last_taken) =>
         "it's no newer than the last accepted sounding, of {sounding.time_text(last_taken)}"
       :too_fast(field, change, limit) => "its {field.label} moved from {change.from} to {change.to} kHz in {change.elapsed}, which is {change.rate()} kHz/min, and the limit is {limit}"
+      :muf_too_low(muf, fo_f2) => "its MUF of {muf} kHz is below its foF2 of {fo_f2} kHz"
+      :muf_too_high(muf, fo_f2, limit) => "its MUF of {muf} kHz is above {limit}% of its foF2 of {fo_f2} kHz, which allows up to {highest_muf(fo_f2, limit)} kHz"
     }
   }
 }
@@ -40,7 +44,11 @@ spec fn is_within_rate(from: Int, to: Int, micros: Int, limit: Int) -> Bool {
   (to - from) * 60_000_000 <= limit * micros and (from - to) * 60_000_000 <= limit * micros
 }
 
-pub spec fn is_believable(next: Sounding, last: Sounding?, limit: Rate, now: Moment) -> Bool {
+pub spec fn is_muf_in_bounds(next: Sounding, percent: MufPercent) -> Bool {
+  next.fo_f2 * 100 <= next.muf * 100 <= next.fo_f2 * percent
+}
+
+pub spec fn can_follow(next: Sounding, last: Sounding?, limit: Rate, now: Moment) -> Bool {
   if next.taken.micros() - now.micros() > 300_000_000 { return false }
   previous = last else return true
   micros = next.taken.micros() - previous.taken.micros()
@@ -51,14 +59,30 @@ pub spec fn is_believable(next: Sounding, last: Sounding?, limit: Rate, now: Mom
 
 // Returns why `next` has to be set aside, or none if it's accepted. `last` is the last accepted
 // sounding.
-pub fn rejection(next: Sounding, last: Sounding?, limit: Rate, now: Moment) -> Rejection? {
-  claim (result is none) == is_believable(next, last, limit, now)
+pub fn rejection(
+  next: Sounding,
+  last: Sounding?,
+  limit: Rate,
+  muf_limit: MufPercent,
+  now: Moment,
+) -> Rejection? {
+  claim (result is none)
+    == (can_follow(next, last, limit, now) and is_muf_in_bounds(next, muf_limit))
 
-  // A steady ionosphere never costs the net a fresh plan, whatever the limit.
-  claim if last is some(steady) and steady.fo_e == next.fo_e and steady.fo_f2 == next.fo_f2 {
-    if steady.taken < next.taken <= now { result is none }
+  // The MUF is only blamed when nothing else is wrong.
+  claim if result is some(:muf_too_low(_, _) | :muf_too_high(_, _, _)) {
+    can_follow(next, last, limit, now)
   }
 
+  // A steady ionosphere never costs the net a fresh plan, whatever the rate limit.
+  claim if last is some(steady) and steady.fo_e == next.fo_e and steady.fo_f2 == next.fo_f2 {
+    if steady.taken < next.taken <= now and is_muf_in_bounds(next, muf_limit) { result is none }
+  }
+
+  cannot_follow(next, last, limit, now) else impossible_muf(next, muf_limit)
+}
+
+fn cannot_follow(next: Sounding, last: Sounding?, limit: Rate, now: Moment) -> Rejection? {
   if next.taken - now > clock_tolerance { return :from_the_future }
   previous = try last
   if next.taken <= previous.taken { return :not_newer(previous.taken) }
@@ -71,3 +95,12 @@ pub fn rejection(next: Sounding, last: Sounding?, limit: Rate, now: Moment) -> R
 fn too_fast(field: Field, change: Change, limit: Rate) -> Rejection? {
   if change.rate() > limit { :too_fast(field, change, limit) } else { none }
 }
+
+fn impossible_muf(next: Sounding, limit: MufPercent) -> Rejection? {
+  if next.muf < next.fo_f2 { return :muf_too_low(next.muf, next.fo_f2) }
+  if next.muf > highest_muf(next.fo_f2, limit) { return :muf_too_high(next.muf, next.fo_f2, limit) }
+  none
+}
+
+// It's rounded down, so that a whole MUF is over it just when it's over the exact bound.
+fn highest_muf(fo_f2: Kilohertz, limit: MufPercent) -> Int { fo_f2 * limit / 100 }

@@ -3,7 +3,7 @@ const last = Sounding { taken: noon, fo_e: 3000, fo_f2: 6000, muf: 18_000 }
 
 // Screens a sounding as soon as it's taken, against `last` and a limit of 100 kHz a minute.
 fn after(elapsed: Duration, fo_e: Kilohertz = 3000, fo_f2: Kilohertz = 6000) -> Rejection? {
-  rejection(Sounding { ..last, taken: noon + elapsed, fo_e, fo_f2 }, last, 100, noon + elapsed)
+  rejection(Sounding { ..last, taken: noon + elapsed, fo_e, fo_f2 }, last, 100, 500, noon + elapsed)
 }
 
 test "a change that equals the limit is accepted, up or down, in either layer" {
@@ -32,15 +32,24 @@ test "a sounding from the same time or earlier is rejected" {
 }
 
 test "the first sounding is accepted, unless it's from the future" {
-  expect rejection(last, none, 0, noon - 5m) is none
-  expect rejection(last, none, 0, noon - 5m - 1s) == :from_the_future
+  expect rejection(last, none, 0, 500, noon - 5m) is none
+  expect rejection(last, none, 0, 500, noon - 5m - 1s) == :from_the_future
 }
 
 test "a wrong year doesn't buy a large allowance" {
   next_year = Sounding { ..last, taken: noon + 24h * 365, fo_f2: 12_000 }
-  expect rejection(next_year, last, 100, noon + 15m) == :from_the_future
+  expect rejection(next_year, last, 100, 500, noon + 15m) == :from_the_future
 }
 
-test "the MUF isn't checked" {
-  expect rejection(Sounding { ..last, taken: noon + 15m, muf: 1 }, last, 0, noon + 15m) is none
+test "the MUF may move at any rate within its bounds" {
+  next = Sounding { ..last, taken: noon + 1s, muf: each(6000, 30_000) }
+  expect rejection(next, last, 0, 500, noon) is none
+}
+
+test "any other reason comes before the MUF's" {
+  next = Sounding { ..last, taken: noon + 1m, muf: each(900, 90_000) }
+  expect rejection(next, none, 100, 500, noon - 1h) == :from_the_future
+  expect rejection(Sounding { ..next, taken: noon }, last, 100, 500, noon) == :not_newer(noon)
+  expect rejection(Sounding { ..next, fo_e: 1 }, last, 100, 500, noon)
+    is some(:too_fast(:fo_e, _, _))
 }

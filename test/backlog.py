@@ -32,6 +32,8 @@ for minute in range(0, days * 24 * 60, 15):
     if minute > 0 and rng.random() < 0.05:
         fo_f2 *= 2  # a scaling error
     muf = fo_f2 * 3 // 2
+    if rng.random() < 0.05:
+        muf = rng.choice([muf * 10, muf // 10])  # a slipped decimal point
 
     # The names say nothing about the order.
     name = f"{rng.getrandbits(64):016x}.sounding"
@@ -40,7 +42,8 @@ for minute in range(0, days * 24 * 60, 15):
         f"time {taken.isoformat()}Z\nfoE {fo_e / 1000}\nfoF2 {fo_f2 / 1000}\nMUF {muf / 1000}\n"
     )
 
-    if last and max(abs(fo_e - last[1]), abs(fo_f2 - last[2])) > RATE * (minute - last[0]):
+    is_too_fast = last and max(abs(fo_e - last[1]), abs(fo_f2 - last[2])) > RATE * (minute - last[0])
+    if is_too_fast or not fo_f2 <= muf <= 5 * fo_f2:
         expected["rejected"].add(name)
     else:
         expected["accepted"].add(name)

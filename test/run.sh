@@ -62,7 +62,7 @@ eventually is_planned 3815 none
 printf 'time 2020-06-01T10:00:00Z\nfoE 3.0\nfoF2 3.0\nMUF 1' > drop/d.sounding
 sleep 0.5
 is_planned 3815 none || fail "half of a file was read"
-printf '9.8\n' >> drop/d.sounding
+printf '4.8\n' >> drop/d.sounding
 eventually is_planned 7195 5357
 
 # It waits for a writer that has its file open, even if the file looks whole.
