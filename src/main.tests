@@ -208,6 +208,45 @@ test "a saved sounding stays the last accepted one under a tighter bound" with s
   })
 }
 
+test "a sounding with no foE gets a plan, which a restart reads back" with scenarios {
+  with_example_net(() => {
+    first = start_watching()
+    deliver("a", good_morning)
+    deliver("b", sounded("09:15", "none", "6.0", "8.0"))
+    expect has(accepted, "b") and has_plan(6800, "5330.5 3815")
+    before = read_file("plan.txt") else panic("the plan file is missing")
+    expect before.lines()[2] == "foE  none"
+    expect first.stderr()
+      .contains(`file="b.sounding" taken="2026-10-07T09:15:00Z" foF2_khz=6000 muf_khz=8000`)
+    stop(first)
+
+    second = start_watching()
+    deliver("again", sounded("09:15", "999.9", "6.0", "8.0"))
+    expect has(accepted, "again") and read_file("plan.txt") == before
+
+    // This foE would be too far from a's.
+    deliver("c", sounded("09:30", "5.9", "6.0", "9.0"))
+    expect has(accepted, "c") and has_plan(7650, "7195 5330.5")
+    stop(second)
+  })
+}
+
+test "a sounding with no foE has all the other checks" with scenarios {
+  with_example_net(() => {
+    process = start_watching()
+    deliver("a", good_morning)
+    deliver("b", sounded("09:15", "999.9", "7.501", "90"))
+    expect reason_for("b") is some(reason)
+      and reason.starts_with("its foF2 moved from 6000 to 7501")
+
+    deliver("c", sounded("09:30", "999.9", "6.0", "9.0"))
+    expect has(accepted, "c")
+    deliver("d", sounded("09:45", "2.8", "none", "9.0"))
+    expect reason_for("d") == "its foF2 isn't 0.001 to 300 MHz, in at most three places\n"
+    stop(process)
+  })
+}
+
 test "a plan is a warning if even one hour lacks a backup" with scenarios {
   (hours, logged) = each(
     (`"to_hour": 24`, `info: replanned channels="00-24 5357/3815"`),
