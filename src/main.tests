@@ -767,8 +767,9 @@ test "a full disk stops it, and the sounding waits for the next run" with scenar
 
 // The frequencies and rates are on a coarse grid, so that changes often equal the limit.
 type Notch = Int where 1 <= it <= 6
+type ELayer = scaled(Notch) | unscaled(is_marked: Bool)
 type Gap = Int where 0 <= it <= 2
-data Step { gap: Gap, fo_e: Notch, fo_f2: Notch, muf: Notch, restarts_with: Choices? }
+data Step { gap: Gap, fo_e: ELayer, fo_f2: Notch, muf: Notch, restarts_with: Choices? }
 type Steps = List<Step> where it.size <= 12
 
 // What a net may choose. Only 5357 kHz has hours, and it's licensed for `span` of them.
@@ -827,15 +828,27 @@ test "it matches a simple model, for any config and with or without restarts" (
 
       minute += 10 * step.gap
       clock = "{(minute / 60).zero_pad(2)}:{(minute % 60).zero_pad(2)}"
-      deliver("{index}", scaled(clock, "{step.fo_f2}", "{2 * step.muf}", "{step.fo_e}"))
+      fo_e = match step.fo_e {
+        :scaled(mhz) => "{mhz}"
+        :unscaled(is_marked) => if is_marked { "999.9" } else { "none" }
+      }
+
+      deliver("{index}", scaled(clock, "{step.fo_f2}", "{2 * step.muf}", fo_e))
 
       is_muf_possible = 100 * step.fo_f2 <= 200 * step.muf <= net.max_muf_percent() * step.fo_f2
       is_kept = match last {
         none => is_muf_possible
         some((then, was)) => {
-          moved = 1000 * max((step.fo_e - was.fo_e).abs(), (step.fo_f2 - was.fo_f2).abs())
+          e_moved = if (was.fo_e, step.fo_e) is (:scaled(from), :scaled(to)) {
+            to - from
+          } else {
+            0
+          }
+
+          moved = 1000 * max(e_moved.abs(), (step.fo_f2 - was.fo_f2).abs())
+          is_alike = step.muf == was.muf and (step.fo_e is :scaled(_)) == (was.fo_e is :scaled(_))
           moved <= net.khz_per_minute() * (minute - then)
-            and if minute > then { is_muf_possible } else { step.muf == was.muf }
+            and if minute > then { is_muf_possible } else { is_alike }
         }
       }
 

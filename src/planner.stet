@@ -39,6 +39,12 @@ pub fn Planner.consider(edit self, next: Sounding, now: Moment) -> Verdict {
       and next.fo_f2 * @net.working_percent_of_muf / 100 <= made.limit_khz <= next.fo_f2 * 10
   }
 
+  // Whatever either sounding has for foE, a foF2 that moved too fast never gets through.
+  claim if result is :accepted and old @last_accepted() is some(previous) {
+    (next.fo_f2 - previous.fo_f2).abs() * 60_000_000
+      <= @net.max_rate_khz_per_minute * (next.taken.micros() - previous.taken.micros())
+  }
+
   last = @last_accepted()
   if last == next { return :repeat }
   rate_limit = @net.max_rate_khz_per_minute
