@@ -9,8 +9,6 @@
 4. **Is a rate between two whole numbers rounded up or down?** Up, since the spec sets aside whatever
    has moved further than the rate permits. At 100 kHz a minute, 1,500 kHz in 15 minutes is accepted
    and 1,501 kHz isn't.
-5. **What does the sounder really write?** The spec gives no format, so README.md defines one. It
-   needs all three frequencies. A sounder that leaves out foE at night would need a new rule.
 6. **Does the sounder reuse a file name?** If so, it destroys any sounding that this program hasn't
    taken yet, as happens while it's stopped. Rule 7 can't cover that one, so a name for each is safer.
    Nor can rules 7 and 8 cover a sounder that keeps a file open, and rewrites it after it's filed.
@@ -34,7 +32,7 @@
 2. No channel in a plan is above the working limit of the last accepted sounding.
 3. Each hour gets the best channel that it may use, and the next best as its backup.
 4. A sounding whose foE or foF2 has moved faster than the allowed rate is rejected. A change that
-   exactly equals the limit is accepted.
+   exactly equals the limit is accepted. A missing foE never lets a foF2 that moved too fast through.
 5. A rejected sounding changes nothing, and never becomes the one that later soundings are compared
    with.
 6. A file that's cut off, or lacks one of its four lines, is never taken for a sounding. Nor is one
@@ -51,6 +49,8 @@
   reason names foF2 if both broke it.
 - The MUF is checked last, so any other reason to reject a sounding is the one that's given.
 - The bounds on the MUF are for new soundings. The one in the plan file stays, whatever they are.
+- `999.90` and `999.900` mean no foE too, and `None` is malformed. The log has no `foE_khz` for a
+  sounding with no foE.
 - An hour with no usable channel, or only one, says `none`. A channel is never its own backup.
 - Until a sounding is accepted, the plan file has one line that says so.
 - An exact copy of the last accepted sounding goes to `accepted/`, and changes nothing.

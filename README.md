@@ -49,6 +49,10 @@ break.
     foF2 6.425
     MUF  9.8
 
+`foE none` or `foE 999.9` means that there's no foE, as is common after dark, and the plan file then
+says `foE  none`. The rate of foE is checked only if this sounding and the last accepted one both have
+one. The line still has to be there, and foF2 and the MUF need real values.
+
 Each file is moved to `accepted/DATE/` or `rejected/DATE/` inside the drop folder. A rejected one has
 a `.reason` file beside it. A sounding is also rejected if it's malformed, is no newer than the last
 accepted one, or is dated over five minutes ahead of this machine's clock.
@@ -71,8 +75,9 @@ plan file and start it again.
 - That sounding is the one that has just been accepted or, at the start, the one that was read from
   the plan file. Every accepted sounding gets its plan saved, unless the program fails first.
 - A sounding is accepted exactly when its MUF is within the config's bounds, it's at most five minutes
-  ahead of the clock and, unless it's the first, it's newer than the last accepted one and has both
-  critical frequencies within the config's rate. A value that equals a limit is within it.
+  ahead of the clock and, unless it's the first, it's newer than the last accepted one and has its
+  foF2 within the config's rate, and its foE too if both have one. A value that equals a limit is
+  within it.
 - An accepted sounding becomes the basis of the next comparison, and nothing else changes that while
   the program runs. No plan is saved for one that isn't accepted.
 - What's judged is what was read from a file after it was renamed to a private, hidden name. That

@@ -255,11 +255,13 @@ fn Daemon.publish(self) {
 }
 
 fn log_accepted(name: Str, next: Sounding) {
+  var numbers: List<(LogLine, Int)> = [("foF2_khz", next.fo_f2), ("muf_khz", next.muf)]
+  if next.fo_e is some(khz) { numbers.insert(0, ("foE_khz", khz)) }
   logging.log(
     :info,
     "accepted",
     fields: [("file", "{name}"), ("taken", "{sounding.time_text(next.taken)}")],
-    numbers: [("foE_khz", next.fo_e), ("foF2_khz", next.fo_f2), ("muf_khz", next.muf)],
+    numbers: numbers,
   )
 }
 

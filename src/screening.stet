@@ -53,8 +53,10 @@ pub spec fn can_follow(next: Sounding, last: Sounding?, limit: Rate, now: Moment
   previous = last else return true
   micros = next.taken.micros() - previous.taken.micros()
   micros > 0
-    and is_within_rate(previous.fo_e, next.fo_e, micros, limit)
     and is_within_rate(previous.fo_f2, next.fo_f2, micros, limit)
+    and if previous.fo_e is some(from) and next.fo_e is some(to) {
+      is_within_rate(from, to, micros, limit)
+    }
 }
 
 // Returns why `next` has to be set aside, or none if it's accepted. `last` is the last accepted
@@ -74,8 +76,11 @@ pub fn rejection(
     can_follow(next, last, limit, now)
   }
 
-  // A steady ionosphere never costs the net a fresh plan, whatever the rate limit.
-  claim if last is some(steady) and steady.fo_e == next.fo_e and steady.fo_f2 == next.fo_f2 {
+  // A steady ionosphere never costs the net a fresh plan, whatever the rate limit. Nor does an E
+  // layer that comes or goes.
+  claim if last is some(steady)
+      and steady.fo_f2 == next.fo_f2
+      and (steady.fo_e == next.fo_e or steady.fo_e is none or next.fo_e is none) {
     if steady.taken < next.taken <= now and is_muf_in_bounds(next, muf_limit) { result is none }
   }
 
@@ -89,7 +94,7 @@ fn cannot_follow(next: Sounding, last: Sounding?, limit: Rate, now: Moment) -> R
 
   elapsed = next.taken - previous.taken
   too_fast(:fo_f2, Change { from: previous.fo_f2, to: next.fo_f2, elapsed }, limit)
-    else too_fast(:fo_e, Change { from: previous.fo_e, to: next.fo_e, elapsed }, limit)
+    else too_fast(:fo_e, Change { from: try previous.fo_e, to: try next.fo_e, elapsed }, limit)
 }
 
 fn too_fast(field: Field, change: Change, limit: Rate) -> Rejection? {

@@ -12,7 +12,11 @@ pub type Kilohertz = Int where 1 <= it <= 300_000
 
 type Megahertz = Decimal(3)
 
-pub data Sounding { taken: Moment, fo_e: Kilohertz, fo_f2: Kilohertz, muf: Kilohertz }
+// What a scaler writes for foE when it finds no E layer, if it doesn't write "none".
+const no_value: Megahertz = 999.9
+
+// There's often no foE after dark.
+pub data Sounding { taken: Moment, fo_e: Kilohertz?, fo_f2: Kilohertz, muf: Kilohertz }
 
 pub table Field | label: Str {
   taken         | "time"
@@ -47,7 +51,7 @@ pub fn parse(contents: [u8]) -> Sounding {
   lines = text.trim_prefix("\u{FEFF}").lines()
   Sounding {
     taken: read_time(lines),
-    fo_e: read_frequency(lines, :fo_e),
+    fo_e: read_fo_e(lines),
     fo_f2: read_frequency(lines, :fo_f2),
     muf: read_frequency(lines, :muf),
   }
@@ -66,6 +70,12 @@ fn read_time(lines: [Str]) -> Moment {
   time.UnixSeconds.of(exact).moment()
 }
 
+fn read_fo_e(lines: [Str]) -> Kilohertz? {
+  value = value_of(lines, :fo_e)
+  if value == "none" or Megahertz.read(value) == no_value { return none }
+  read_frequency(lines, :fo_e)
+}
+
 fn read_frequency(lines: [Str], field: Field) -> Kilohertz {
   megahertz = Megahertz.read(value_of(lines, field)) else fail Malformed.bad_frequency(field)
   Kilohertz.of(megahertz.units) else fail Malformed.bad_frequency(field)
@@ -73,9 +83,10 @@ fn read_frequency(lines: [Str], field: Field) -> Kilohertz {
 
 // Returns the lines that `parse` reads back as this sounding.
 pub fn Sounding.file_text(self) -> Text {
+  fo_e = @fo_e.map(khz => Megahertz.units(khz).text()) else "none"
   """
     time {time_text(@taken)}
-    foE  {Megahertz.units(@fo_e)}
+    foE  {fo_e}
     foF2 {Megahertz.units(@fo_f2)}
     MUF  {Megahertz.units(@muf)}
 

@@ -17,6 +17,18 @@ test "a frequency has to be whole kilohertz in range" {
   expect parse(sample.replace("6.425", value)) fails Malformed.bad_frequency(:fo_f2)
 }
 
+test "foE may have no value, but nothing else may" {
+  mark = each("none", "999.9", "999.900")
+  expect parse(sample.replace("2.85", mark)) == Sounding { ..sample_sounding(), fo_e: none }
+  expect parse(sample.replace("6.425", mark)) fails Malformed.bad_frequency(:fo_f2)
+  expect parse(sample.replace("19.8", mark)) fails Malformed.bad_frequency(:muf)
+}
+
+test "any other foE that's out of range is still a mistake" {
+  value = each("", "-", "0", "None", "none 2.85", "300.001", "999", "999.91", "-999.9")
+  expect parse(sample.replace("2.85", value)) fails Malformed.bad_frequency(:fo_e)
+}
+
 test "the ends of the range are read" {
   expect parse(sample.replace("2.85", "0.001")).fo_e == 1
   expect parse(sample.replace("19.8", "300")).muf == 300_000
@@ -41,7 +53,7 @@ test "a file that's cut off anywhere is seen to be unfinished" {
 
 test "a sounding reads back as it was written" (
   seconds: time.UnixSeconds,
-  fo_e: Kilohertz,
+  fo_e: Kilohertz?,
   fo_f2: Kilohertz,
   muf: Kilohertz,
 ) {

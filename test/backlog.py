@@ -27,7 +27,7 @@ expected = {"accepted": set(), "rejected": set()}
 last = None
 for minute in range(0, days * 24 * 60, 15):
     daylight = math.sin(minute / 1440 * 2 * math.pi)
-    fo_e = round(2000 + 1400 * daylight)
+    fo_e = round(2000 + 1400 * daylight) if daylight > -0.5 else None
     fo_f2 = round(5500 + 2500 * daylight) + rng.randint(-400, 400)
     if minute > 0 and rng.random() < 0.05:
         fo_f2 *= 2  # a scaling error
@@ -38,11 +38,13 @@ for minute in range(0, days * 24 * 60, 15):
     # The names say nothing about the order.
     name = f"{rng.getrandbits(64):016x}.sounding"
     taken = datetime.datetime(2020, 1, 1) + datetime.timedelta(minutes=minute)
+    e_text = fo_e / 1000 if fo_e else rng.choice(["none", "999.9"])
     (drop / name).write_text(
-        f"time {taken.isoformat()}Z\nfoE {fo_e / 1000}\nfoF2 {fo_f2 / 1000}\nMUF {muf / 1000}\n"
+        f"time {taken.isoformat()}Z\nfoE {e_text}\nfoF2 {fo_f2 / 1000}\nMUF {muf / 1000}\n"
     )
 
-    is_too_fast = last and max(abs(fo_e - last[1]), abs(fo_f2 - last[2])) > RATE * (minute - last[0])
+    e_moved = abs(fo_e - last[1]) if last and last[1] and fo_e else 0
+    is_too_fast = last and max(e_moved, abs(fo_f2 - last[2])) > RATE * (minute - last[0])
     if is_too_fast or not fo_f2 <= muf <= 5 * fo_f2:
         expected["rejected"].add(name)
     else:
