@@ -452,6 +452,33 @@ test "a second copy refuses to start" with scenarios {
   })
 }
 
+// The command for another replanner, which has a good sounding of 09:15 waiting in its own folder.
+fn rival_command(plan_path: Str) -> Text {
+  write_file("other/b.sounding", sounded("09:15", "2.8", "6.0", "8.0"))
+  "--config net.json --drop other --plan {plan_path}"
+}
+
+test "a second replanner can't have the same plan until the first has ended" with scenarios {
+  with_example_net(() => {
+    first = start_watching()
+    deliver("a", good_morning)
+    before = read_file("plan.txt")
+
+    main_host().run_function(() => file_details.make_symlink("plan.txt", "link"))
+    refused = start_command(rival_command("link"))
+    expect refused.wait_for_exit(1s) == 1
+    expect refused.stderr() == "error: another replanner has the plan link\n"
+    expect read_file("plan.txt") == before and archived("other") == "b.sounding"
+
+    first.signal(:kill)
+    expect first.wait_for_exit(1s) is not none
+    second = start_command(rival_command("link"))
+    wait(1s)
+    expect has("other/accepted/2027-01-07", "b") and has_plan(6800, "5330.5 3815")
+    stop(second)
+  })
+}
+
 test "it doesn't start on a bad config, a missing folder or a file that isn't a plan"
     with scenarios {
   with_machine(() => {
