@@ -479,6 +479,60 @@ test "a second replanner can't have the same plan until the first has ended" wit
   })
 }
 
+test "only one replanner gets a plan, by any path and whenever the other starts" with scenarios {
+  set_time_limit(120s)
+  with_example_net(() => {
+    rival = rival_command(each("plan.txt", "other/../plan.txt", "here/plan.txt", "links/far"))
+    main_host().run_function(() => {
+      io.make_folders("links")
+      file_details.make_symlink(".", "here")
+      file_details.make_symlink("../plan.txt", "links/near")
+      file_details.make_symlink("near", "links/far")
+    })
+
+    write_file("drop/a.sounding", good_morning)
+    first = start_command(command)
+    operation = each(1..=120)
+    (_, started) = sim.pause_at_file_operation(
+      operation,
+      5s,
+      () => wait(1s),
+      _ => {
+        had_plan = read_file("plan.txt") is not none
+        process = start_command(rival)
+        wait(1s)
+        (process, had_plan)
+      },
+    )
+
+    if operation == 120 { expect started is none }  // So no operation was left out.
+    (second, had_plan) = started else return
+    wait(1s)
+    if second.exit_code() is none {
+      expect not had_plan and first.exit_code() == 1 and first.stderr().contains("has the plan")
+      expect has("drop", "a") and has_plan(6800, "5330.5 3815")
+      stop(second)
+    } else {
+      expect second.exit_code() == 1 and second.stderr().contains("has the plan")
+      expect archived("other") == "b.sounding" and has_plan(7650, "7195 5330.5")
+      stop(first)
+    }
+  })
+}
+
+test "different plans may share a folder" with scenarios {
+  with_example_net(() => {
+    first = start_watching()
+    other_plan = each("plan", "plan.txt.lock", "p".repeat(255))
+    second = start_command(rival_command(other_plan))
+    deliver("a", good_morning)
+    expect has_plan(7650, "7195 5330.5")
+    expect read_file(other_plan) is some(text) and text.contains("working limit of 6800 kHz")
+    stop(first)
+    stop(second)
+  })
+}
+
 test "it doesn't start on a bad config, a missing folder or a file that isn't a plan"
     with scenarios {
   with_machine(() => {
