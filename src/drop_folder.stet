@@ -61,7 +61,7 @@ pub fn DropFolder.new(top: Path) -> DropFolder { DropFolder { top } }
 // back long after its turn, to be judged again.
 pub fn DropFolder.sync_last_moves(self) {
   for name in ["accepted", "rejected"] {
-    archive: Path = "{@top}/{name}"
+    archive = @path_of(name)
     names = io.list_names(archive) catch io.Error { reason: :missing, .. } { continue }
     if names.last_where(day => time.Date.parse(day) is not none) is some(latest) {
       io.sync("{archive}/{latest}")
@@ -170,7 +170,7 @@ fn DropFolder.free_held_name(self, name: Str) -> Text {
 
 // Returns false if the file has gone or changed.
 pub fn DropFolder.keep(self, held: Held, today: time.Date) -> Bool {
-  folder: Path = "{@top}/accepted/{today}"
+  folder: Path = "{@path_of("accepted")}/{today}"
   io.make_folders(folder)
   @move(held.file, "{folder}/{name_in(folder, held)}")
 }
@@ -180,7 +180,7 @@ pub fn DropFolder.set_aside(self, held: Held, reason: Str, today: time.Date) -> 
   // The reason comes first, so that a crash can't leave a rejected file without one.
   claim before DropFolder.move(_, _, _) { io.save(durable: true) returned _ }
 
-  folder: Path = "{@top}/rejected/{today}"
+  folder: Path = "{@path_of("rejected")}/{today}"
   io.make_folders(folder)
   name = name_in(folder, held)
 
@@ -216,6 +216,7 @@ fn DropFolder.move(self, arrival: Arrival, target: Path) -> Bool {
   true
 }
 
+// The name goes in as data, so a link by that name can't lead out of the folder.
 fn DropFolder.path_of(self, name: Str) -> Path { "{@top}/{name}" }
 
 // Returns the first of NAME, NAME.2, NAME.3 and so on that no other file in the folder has.

@@ -562,6 +562,18 @@ test "it doesn't start if a link leads the plan into the drop folder" with scena
   })
 }
 
+test "no link leads a sounding out of the drop folder" with scenarios {
+  with_machine(() => {
+    (archive, muf) = each(("accepted", "9.0"), ("rejected", "90"))
+    write_file("away/.keep", "")
+    process = start_watching()
+    main_host().run_function(() => file_details.make_symlink("../away", "drop/{archive}"))
+    deliver("a", scaled("09:00", muf: muf))
+    expect process.exit_code() == 1 and run_command(command).exit_code == 1
+    expect archived("away") == "" and waiting_path("a") is not none
+  })
+}
+
 fn archived(folder: Str) -> Text {
   names = main_host().run_function(() => io.list_names(system.any_path(folder)))
   names.filter(name => not name.starts_with(".")).join(" ")
