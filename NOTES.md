@@ -24,8 +24,9 @@
    plan stands for an hour, while good soundings are rejected. It could wait for a second that agrees.
 10. **Should a plan expire?** If the sounder falls silent, the last plan stays, with its sounding's
     time, and nothing warns of it.
-11. **Could two replanners be given one plan file?** Only the drop folder is locked. With different
-    folders, each replaces the other's plan without a warning, even with an older one.
+11. **May the program keep `may edit anything` in package.stet?** The plan's lock file has to be beside
+    the file that `--plan` leads to, and no narrower line can name that. If plans are always kept in
+    one folder, listing that folder and `$--drop` instead would have the runtime confine it again.
 
 ## Rules that must always hold
 1. Every channel in a plan is on the licensed list.
@@ -43,6 +44,7 @@
 9. Soundings that are written one at a time, oldest first, are judged in that order.
 10. Every verdict is logged before its file is moved.
 11. No sounding is accepted with a MUF outside the net's bounds.
+12. Only one running replanner writes a plan file.
 
 ## Other rules
 - The rate uses the times inside the soundings, to the second. One limit serves both layers, and the
@@ -70,3 +72,7 @@
 - It won't start if the drop folder is missing or has another replanner, or if the plan is inside that
   folder, can't be saved or would replace a file that isn't a plan. It exits if the folder is moved
   or removed.
+- The lock file is made with the plan's owner and mode. If it's removed, or `--plan` comes to lead
+  somewhere else, the program exits with 1 in place of its next save.
+- A hard link to a plan is a different plan, since a save replaces only its own name. Two plans in one
+  folder count as one if their names begin with the same 239 bytes.

@@ -68,6 +68,10 @@ The plan file begins with the last accepted sounding, and is all that the progra
 first sounding has nothing to be compared with. If a wrong one got in, stop the program, remove the
 plan file and start it again.
 
+Only one replanner can have a plan file. A second exits with 1, even if it names the plan by another
+path or a symbolic link. The lock is on an empty file beside the plan, `.replanner-lock.NAME`. It ends
+with the program, even after a kill, so leave that file where it is.
+
 ## What's proved
 - Every plan that's handed over to be saved has only channels that the config licenses for their
   hour, and none above the config's percentage of its sounding's MUF. Each hour has the best two, as
@@ -88,19 +92,22 @@ plan file and start it again.
   out. One that's both isn't taken at all.
 - Once a sounding's turn has come, the rest of that listing waits until it has been filed.
 - A line is logged for a file before it's handed over to be filed.
+- No plan is saved, and no file is taken, before the call that locks that plan has succeeded.
 
 The proofs are about one run. They begin at the config and the soundings as they were parsed, and end
 at the calls that save and move files.
 
-Checked as it runs: the ranges in the config and in each sounding, and that a file hasn't changed
-since it was listed, both before it's renamed and before it's filed.
+Checked as it runs: the ranges in the config and in each sounding, that the plan's lock file is still
+in place before each save, and that a file hasn't changed since it was listed, both before it's
+renamed and before it's filed.
 
 Only tested: reading soundings and the config, the text of the plan file and reading it back after a
 restart, where a move puts a file, that every waiting file is found and gets its turn, that the oldest
 comes first, telling that a file is half-written or open and how long to wait for it, the reasons, and
-what the log says. So is the rule that no sounding is lost. Simulations try disk errors, and put a
-kill, a power cut, a signal, a withdrawal, an added line, new soundings or a reused name before each
-file operation. The scripts in test/ run the built program, and race it with a sounder that uses one
-name and with one that sends in bursts.
+what the log says. So are the rules that no sounding is lost, and that the lock keeps a second
+replanner out. Simulations try disk errors, and put a kill, a power cut, a signal, a withdrawal, an
+added line, new soundings, a reused name or a second replanner before each file operation. The scripts
+in test/ run the built program, and race it with a sounder that uses one name and with one that sends
+in bursts.
 
 NOTES.md has the open questions about the spec, and the smaller rules.

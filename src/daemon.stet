@@ -10,6 +10,7 @@ import ./drop_folder { Arrival, DropFolder, Held }
 import ./patience { Patience }
 import ./plan
 import ./plan_file
+import ./plan_lock { PlanLock }
 import ./planner { Planner }
 import ./sounding { Sounding }
 
@@ -23,7 +24,7 @@ pub FolderGone is Shown {
   fn text(self) -> LogLine { "the drop folder was moved or removed" }
 }
 
-type Daemon { folder: DropFolder, plan_path: Path, planner: Planner, patience: Patience }
+type Daemon { folder: DropFolder, lock: PlanLock, planner: Planner, patience: Patience }
 
 // Nothing has touched the planner since its last verdict.
 spec fn is_as_last_left(judge: Planner) -> Bool {
@@ -31,7 +32,8 @@ spec fn is_as_last_left(judge: Planner) -> Bool {
 }
 
 // Runs until the task is canceled, or fails. It's always safe to run again.
-pub fn run(net: Config, folder: DropFolder, plan_path: Path) {
+pub fn run(net: Config, folder: DropFolder, take lock: PlanLock) {
+  spec plan_path = (old lock).plan_path
   claim before plan_file.save(_, made) { plan.is_right(made, net) }
   claim before Planner.consider(judge, _, _) { judge.net == net }
 
@@ -87,12 +89,8 @@ pub fn run(net: Config, folder: DropFolder, plan_path: Path) {
   // The watch begins before the first listing, so that no file can arrive unseen between the two.
   var watch = file_watch.watch_tree_filtered(folder.top, [], is_ignored)
   watched = io.stat(folder.top) else fail FolderGone {}
-  var daemon = Daemon {
-    folder,
-    plan_path,
-    planner: Planner.new(net, plan_file.last_accepted(plan_path)),
-    patience: Patience.new(),
-  }
+  planner = Planner.new(net, plan_file.last_accepted(lock.plan_path))
+  var daemon = Daemon { folder, lock, planner, patience: Patience.new() }
 
   // The licensed list may have changed since the last run. And if the plan can't be saved, it's
   // best found out now, while someone is looking.
@@ -241,8 +239,9 @@ fn Daemon.reject(self, held: Held, reason: Str) -> Bool {
 }
 
 fn Daemon.publish(self) {
-  made = @planner.current else return plan_file.save_placeholder(@plan_path)
-  plan_file.save(@plan_path, made)
+  @lock.confirm()
+  made = @planner.current else return plan_file.save_placeholder(@lock.plan_path)
+  plan_file.save(@lock.plan_path, made)
 
   // An hour without a primary or a backup is something that the net should hear about.
   is_complete = made.blocks.all(block => block.backup is not none)

@@ -18,9 +18,11 @@ fn arrive_unreported(name: Str, clock: Str) {
   Fs.files["drop/{name}.sounding"] = text.into_bytes()
 }
 
+fn lock_plan() -> PlanLock { PlanLock.acquire("plan") else panic("nobody else has it") }
+
 fn run_beside(other: concurrent fn()) {
   io.make_folders("drop")
-  tasks.cancel_when(() => run(net, DropFolder.new("drop"), "plan"), other)
+  tasks.cancel_when(() => run(net, DropFolder.new("drop"), lock_plan()), other)
 }
 
 fn is_filed(name: Str, under: Str) -> Bool {
@@ -95,7 +97,7 @@ test "a file that's too large, or that mayn't be read, holds up no others" {
 fn new_daemon() -> Daemon {
   Daemon {
     folder: DropFolder.new("drop"),
-    plan_path: "plan",
+    lock: lock_plan(),
     planner: Planner.new(net, none),
     patience: Patience.new(),
   }

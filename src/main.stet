@@ -13,6 +13,7 @@ import ./daemon
 import ./drop_folder { DropFolder }
 import ./plan
 import ./plan_file
+import ./plan_lock { PlanLock }
 import ./planner { Planner }
 
 // Every plan is right for the config just as it was read, and every sounding is judged by that too.
@@ -35,10 +36,17 @@ claim before plan_file.save(_, made) {
   }
 }
 
+// No plan is written and no sounding is taken before the plan is locked.
+claim before plan_file.save(path, _) { PlanLock.acquire(path) returned some(_) }
+claim before plan_file.save_placeholder(path) { PlanLock.acquire(path) returned some(_) }
+claim before DropFolder.hold(_, _) { PlanLock.acquire returned some(_) }
+
 // Nothing else writes the plan file, or moves or removes a sounding.
 claim never uses files except [
   files.read,
   io.lock,
+  file_details.with_parent,
+  PlanLock.acquire,
   plan_file.save,
   plan_file.save_placeholder,
   DropFolder.sync_last_moves,
@@ -78,7 +86,10 @@ fn serve(net: Config, drop_path: Path, plan_path: Path) -> u8 {
     return report_failure(1, "another replanner is watching {drop_path.display()}")
   }
 
-  daemon.run(net, DropFolder.new(drop_path), plan_path)
+  plan_lock = PlanLock.acquire(plan_path)
+    else return report_failure(1, "another replanner has the plan {plan_path.display()}")
+
+  daemon.run(net, DropFolder.new(drop_path), plan_lock)
   0
 }
 

@@ -492,7 +492,7 @@ test "only one replanner gets a plan, by any path and whenever the other starts"
 
     write_file("drop/a.sounding", good_morning)
     first = start_command(command)
-    operation = each(1..=120)
+    operation = each(1..=200)
     (_, started) = sim.pause_at_file_operation(
       operation,
       5s,
@@ -505,7 +505,7 @@ test "only one replanner gets a plan, by any path and whenever the other starts"
       },
     )
 
-    if operation == 120 { expect started is none }  // So no operation was left out.
+    if operation == 200 { expect started is none }  // So no operation was left out.
     (second, had_plan) = started else return
     wait(1s)
     if second.exit_code() is none {
@@ -517,6 +517,33 @@ test "only one replanner gets a plan, by any path and whenever the other starts"
       expect archived("other") == "b.sounding" and has_plan(7650, "7195 5330.5")
       stop(first)
     }
+  })
+}
+
+test "a replanner whose lock no longer covers the plan doesn't write it" with scenarios {
+  with_example_net(() => {
+    // Either its lock file is removed, or its link is turned to the second one's plan.
+    is_link_turned = each(false, true)
+    target: Path = if is_link_turned { "old.txt" } else { "plan.txt" }
+    main_host().run_function(() => file_details.make_symlink(target, "link"))
+    first = start_command("--config net.json --drop drop --plan link")
+    wait(1s)
+    main_host().run_function(() => {
+      if is_link_turned {
+        io.remove("link")
+        file_details.make_symlink("plan.txt", "link")
+      } else {
+        io.remove(".replanner-lock.plan.txt")
+      }
+    })
+
+    second = start_command(rival_command("plan.txt"))
+    wait(1s)
+
+    deliver("a", good_morning)
+    expect first.exit_code() == 1 and first.stderr().contains("lock file was removed")
+    expect has_plan(6800, "5330.5 3815") and waiting_path("a") is not none
+    stop(second)
   })
 }
 
@@ -801,7 +828,7 @@ test "a signal lets it finish the sounding in hand, and no more" with scenarios 
     }
 
     process = start_command(command)
-    operation = each(1..=200)
+    operation = each(1..=300)
     (_, kept_before) = sim.pause_at_file_operation(
       operation,
       1s,
@@ -812,7 +839,7 @@ test "a signal lets it finish the sounding in hand, and no more" with scenarios 
       },
     )
 
-    if operation == 200 { expect kept_before is none }  // So no operation was left out.
+    if operation == 300 { expect kept_before is none }  // So no operation was left out.
     earlier = kept_before else return
     expect process.wait_for_exit(1s) == 0
     expect ["a", "b", "c"].all(name => has(accepted, name) != has("drop", name))

@@ -15,7 +15,9 @@ eventually() {
 
 start() {
   : > log
-  timeout 120 "$PROGRAM" --config net.json --drop drop --plan plan.txt 2>> log &
+  # $pid is timeout's, which can't pass a SIGKILL on, so the program's own is noted too.
+  timeout 120 sh -c 'echo $$ > program.pid; exec "$@"' sh \
+    "$PROGRAM" --config net.json --drop "${1:-drop}" --plan "${2:-plan.txt}" 2>> log &
   pid=$!
   eventually grep -q watching log
 }
@@ -76,6 +78,24 @@ eventually is_planned 3815 none
 timeout 5 "$PROGRAM" --config net.json --drop drop --plan other.txt 2> second || true
 grep -q 'another replanner' second || fail "a second copy started"
 
+kill "$pid"
+expect_exit 0
+
+# Another folder's replanner can't have the plan, even by a link, until the first is killed.
+start
+mkdir other links
+ln -s ../plan.txt links/plan
+scaled 10:30 3.0 9.0 > other/f.sounding
+cp plan.txt before
+code=0
+timeout 5 "$PROGRAM" --config net.json --drop other --plan links/plan 2> second || code=$?
+[ "$code" = 1 ] && grep -q 'another replanner has the plan' second || fail "two had one plan"
+cmp plan.txt before && [ "$(ls -A other)" = f.sounding ] || fail "the second one changed something"
+
+kill -KILL "$(cat program.pid)"
+expect_exit 137
+start other links/plan
+eventually is_planned 7195 5357
 kill "$pid"
 expect_exit 0
 
