@@ -1,32 +1,9 @@
 # Notes
 
 ## Open questions about the spec
-2. **What is the working limit?** The spec doesn't say. It's taken to be 85% of the MUF, the usual
-   optimum working frequency, rounded down to a kilohertz. The net can choose another percentage.
-3. **What makes one hour block differ from another?** A sounding says nothing about later hours, and
-   nothing is forecast. A plan has the 24 hours of the UTC day under one working limit, and they
-   differ only where a channel is licensed for part of the day.
-4. **Is a rate between two whole numbers rounded up or down?** Up, since the spec sets aside whatever
-   has moved further than the rate permits. At 100 kHz a minute, 1,500 kHz in 15 minutes is accepted
-   and 1,501 kHz isn't.
-6. **Does the sounder reuse a file name?** If so, it destroys any sounding that this program hasn't
-   taken yet, as happens while it's stopped. Rule 7 can't cover that one, so a name for each is safer.
-   Nor can rules 7 and 8 cover a sounder that keeps a file open, and rewrites it after it's filed.
-7. **How does the sounder show that a file is finished?** The format has no end mark, so a file with
-   all four lines is taken unless it's known to be open. Linux only tells that on a local disk, to the
-   file's owner or root. And a script that reopens the file for each line has any further lines set
-   aside as a second file. Writing under another name and then renaming is always safe. The
-   alternative is to delay every plan until its file has been quiet for a while.
-8. **Should a late sounding count?** One that comes after a newer one was accepted is rejected. So a
-   backlog that's copied in out of order, while the program runs, is mostly rejected. Stopping the
-   program for the copy avoids that.
-9. **Should the first sounding be trusted?** If its foF2 is 12 for 6.0, then at 100 kHz a minute its
-   plan stands for an hour, while good soundings are rejected. It could wait for a second that agrees.
-10. **Should a plan expire?** If the sounder falls silent, the last plan stays, with its sounding's
-    time, and nothing warns of it.
-11. **May the program keep `may edit anything` in package.stet?** The plan's lock file has to be beside
-    the file that `--plan` leads to, and no narrower line can name that. If plans are always kept in
-    one folder, listing that folder and `$--drop` instead would have the runtime confine it again.
+1. **May the program keep `may edit anything` in package.stet?** The plan's lock file has to be beside
+   the file that `--plan` leads to, and no narrower line can name that. If plans are always kept in
+   one folder, listing that folder and `$--drop` instead would have the runtime confine it again.
 
 ## Rules that must always hold
 1. Every channel in a plan is on the licensed list.
@@ -47,6 +24,16 @@
 12. Only one running replanner writes a plan file.
 
 ## Other rules
+- The working limit is rounded down to a kilohertz, and a rate is rounded up. At 100 kHz a minute,
+  1,500 kHz in 15 minutes is accepted and 1,501 kHz isn't.
+- The 24 hours of the UTC day share one working limit, and differ only in what's licensed. Nothing is
+  forecast.
+- A plan stays until it's replaced. Nothing warns of a sounder that has fallen silent.
+- Rule 7 can't cover a sounding that's overwritten before it's taken. Nor can rules 7 and 8 cover a
+  sounder that keeps a file open, and rewrites it after it's filed.
+- A file with all four lines is taken unless it's known to be open. Linux only tells that on a local
+  disk, to the file's owner or root. If a script reopens the file for each line, any further lines are
+  set aside as a second file.
 - The rate uses the times inside the soundings, to the second. One limit serves both layers, and the
   reason names foF2 if both broke it.
 - The MUF is checked last, so any other reason to reject a sounding is the one that's given.

@@ -61,12 +61,15 @@ The sounder may use one name every time, and each file still gets its own verdic
 that it overwrites before this program has taken it is gone, so use a new name for each if you can.
 
 A file that its writer has open is left until it's closed, or for about a minute once it has a whole
-sounding. That can't always be seen, as on a network share, so it's safest to write each file under
-another name and then rename it.
+sounding. That can't always be seen, as on a network share, so the safe way is to write each file
+under another name, and then rename it to a name that's new.
+
+A sounding that comes after a newer one was accepted is rejected, so stop the program while you copy
+in a backlog.
 
 The plan file begins with the last accepted sounding, and is all that the program remembers. The very
-first sounding has nothing to be compared with. If a wrong one got in, stop the program, remove the
-plan file and start it again.
+first sounding has nothing to be compared with, and is trusted if its MUF is in bounds. If a wrong one
+got in, stop the program, remove the plan file and start it again.
 
 Only one replanner can have a plan file. A second exits with 1, even if it names the plan by another
 path or a symbolic link. The lock is on an empty file beside the plan, `.replanner-lock.NAME`. It ends
@@ -89,7 +92,8 @@ with the program, even after a kill, so leave that file where it is.
   repeats the last accepted one. It's handed over for `rejected/` only if it was rejected or has no
   sounding, and it's moved only after a reason has been saved.
 - A file that seems unfinished, or is known to be open for writing, isn't taken until its wait has run
-  out. One that's both isn't taken at all.
+  out. One that's both isn't taken at all. The wait for a whole sounding runs out only a minute after
+  that same sounding was first seen, and starts again if anything else is seen in the file.
 - Once a sounding's turn has come, the rest of that listing waits until it has been filed.
 - A line is logged for a file before it's handed over to be filed.
 - No plan is saved, and no file is taken, before the call that locks that plan has succeeded.
@@ -102,12 +106,12 @@ in place before each save, and that a file hasn't changed since it was listed, b
 renamed and before it's filed.
 
 Only tested: reading soundings and the config, the text of the plan file and reading it back after a
-restart, where a move puts a file, that every waiting file is found and gets its turn, that the oldest
-comes first, telling that a file is half-written or open and how long to wait for it, the reasons, and
-what the log says. So are the rules that no sounding is lost, and that the lock keeps a second
-replanner out. Simulations try disk errors, and put a kill, a power cut, a signal, a withdrawal, an
-added line, new soundings, a reused name or a second replanner before each file operation. The scripts
-in test/ run the built program, and race it with a sounder that uses one name and with one that sends
-in bursts.
+restart, where a move puts a file, that every waiting file is found and gets its turn, that the
+oldest comes first, telling that a file is half-written or open, how long to wait for a half-written
+one, the reasons, and what the log says. So are the rules that no sounding is lost, and that the
+lock keeps a second replanner out. Simulations try disk errors, and put a kill, a power cut, a
+signal, a withdrawal, an added line, new soundings, a reused name or a second replanner before each
+file operation. The scripts in test/ run the built program, and race it with a sounder that uses one
+name and with one that sends in bursts.
 
 NOTES.md has the open questions about the spec, and the smaller rules.
