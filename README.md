@@ -32,7 +32,7 @@ It's read at the start, and the saved plan is then made again, so restart after 
       "channels": [{"khz": 5330.5}, {"khz": 7195, "from_hour": 6, "to_hour": 18}]
     }
 
-The working limit is that percentage of the MUF, and 85 is the default. A channel is licensed all
+The working limit is `working_percent_of_muf` of the MUF, 85% by default. A channel is licensed all
 day unless it has hours, which are UTC and may run past midnight.
 
 A sounding is rejected if its MUF is below its own foF2, or above `max_muf_percent_of_fof2` percent of
