@@ -1,14 +1,13 @@
 # Notes
 
 ## Open questions about the spec
-1. **May the program keep `may edit anything` in package.stet?** The plan's lock file has to be beside
-   the file that `--plan` leads to, and no narrower line can name that. If plans are always kept in
-   one folder, listing that folder and `$--drop` instead would have the runtime confine it again.
+None.
 
 ## Rules that must always hold
 1. Every channel in a plan is on the licensed list.
-2. No channel in a plan is above the working limit of the last accepted sounding.
-3. Each hour gets the best channel that it may use, and the next best as its backup.
+2. No row's limit or channel is above the working limit of the last accepted sounding.
+3. Each hour gets the best licensed channel within its row's limit, and the next best as its backup.
+   If there's none, it gets its lowest licensed channel, marked `doubtful`, where rule 2 allows.
 4. A sounding whose foE or foF2 has moved faster than the allowed rate is rejected. A change that
    exactly equals the limit is accepted. A missing foE never lets a foF2 that moved too fast through.
 5. A rejected sounding changes nothing, and never becomes the one that later soundings are compared
@@ -22,12 +21,23 @@
 10. Every verdict is logged before its file is moved.
 11. No sounding is accepted with a MUF outside the net's bounds.
 12. Only one running replanner writes a plan file.
+13. History never leaves an hour without a primary if it would have one with `history_days` at 0.
+14. A plan depends only on the config and the accepted soundings. Rejected soundings, copies, restarts
+    and kills make no difference to it.
+15. A plan file whose remembered part can't be read is left alone.
+16. The program writes only in the plan folder, to the plan and in the drop folder.
 
 ## Other rules
 - The working limit is rounded down to a kilohertz, and a rate is rounded up. At 100 kHz a minute,
   1,500 kHz in 15 minutes is accepted and 1,501 kHz isn't.
-- The 24 hours of the UTC day share one working limit, and differ only in what's licensed. Nothing is
-  forecast.
+- A row's limit comes from the median of its lows in the last `history_days` days, lowered in a storm.
+  The last accepted sounding's own row has the working limit, and so does a row with no lows.
+- The plan file keeps the lows of the last accepted sounding's hour and of the 336 hours before it,
+  whatever `history_days` is. A plan file from before they were kept has only its own sounding's MUF.
+- The remembered part can't be read if it's missing or cut short, has a line that isn't a low, is out
+  of order, or doesn't fit the file's sounding. A MUF that was edited into another goes unnoticed.
+- The log joins neighboring hours that have the same channels, whatever their limits, and doesn't say
+  which are doubtful. Its `limit_khz` is the working limit.
 - A plan stays until it's replaced. Nothing warns of a sounder that has fallen silent.
 - Rule 7 can't cover a sounding that's overwritten before it's taken. Nor can rules 7 and 8 cover a
   sounder that keeps a file open, and rewrites it after it's filed.
@@ -37,7 +47,7 @@
 - The rate uses the times inside the soundings, to the second. One limit serves both layers, and the
   reason names foF2 if both broke it.
 - The MUF is checked last, so any other reason to reject a sounding is the one that's given.
-- The bounds on the MUF are for new soundings. The one in the plan file stays, whatever they are.
+- The bounds on the MUF are for new soundings. Those in the plan file stay, whatever they are.
 - `999.90` and `999.900` mean no foE too, and `None` is malformed. The log has no `foE_khz` for a
   sounding with no foE.
 - An hour with no usable channel, or only one, says `none`. A channel is never its own backup.
@@ -59,6 +69,7 @@
 - It won't start if the drop folder is missing or has another replanner, or if the plan is inside that
   folder, can't be saved or would replace a file that isn't a plan. It exits if the folder is moved
   or removed.
+- The plan may be in a subfolder of the plan folder, but can't be that folder itself.
 - The lock file is made with the plan's owner and mode. If it's removed, or `--plan` comes to lead
   somewhere else, the program exits with 1 in place of its next save.
 - A hard link to a plan is a different plan, since a save replaces only its own name. Two plans in one
