@@ -69,7 +69,10 @@ None.
 - It won't start if the drop folder is missing or has another replanner, or if the plan is inside that
   folder, can't be saved or would replace a file that isn't a plan. It exits if the folder is moved
   or removed.
-- The plan may be in a subfolder of the plan folder, but can't be that folder itself.
+- The plan may be in a subfolder of the plan folder, but can't be that folder itself. A plan whose path
+  the program is denied a look at counts as outside.
+- A symbolic link in the plan folder or the drop folder can't lead out of it, even if it's the one that
+  `--config`, `--drop` or `--plan` names. Give the real path instead.
 - The lock file is made with the plan's owner and mode. If it's removed, or `--plan` comes to lead
   somewhere else, the program exits with 1 in place of its next save.
 - A hard link to a plan is a different plan, since a save replaces only its own name. Two plans in one

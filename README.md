@@ -9,10 +9,10 @@ on Linux.
 ## Try it
 
     stet build
-    mkdir -p tmp/drop
-    tmp/main --config example/net.json --drop tmp/drop --plan tmp/plan.txt &
+    mkdir -p tmp/drop tmp/plans
+    tmp/main --config example/net.json --drop tmp/drop --plan-folder tmp/plans --plan tmp/plans/plan.txt &
     cp example/*.sounding tmp/drop
-    sleep 1; cat tmp/plan.txt tmp/drop/rejected/*/*.reason
+    sleep 1; cat tmp/plans/plan.txt tmp/drop/rejected/*/*.reason
     kill $!
 
 The second of the three soundings has a scaling error. The log, on standard error, has a line for
@@ -21,6 +21,10 @@ each verdict and each plan. A plan in which some hour lacks a primary or a backu
 It stops with 0 on SIGTERM or Ctrl-C, and with 2 for a bad option or config. If it can't go on, as
 when the disk is full, it says why and exits with 1. Run it under a supervisor that restarts it: a
 new run takes up where the last one ended, and works through a backlog oldest first.
+
+It can write only in the plan folder, to the plan and in the drop folder. If the plan isn't inside the
+plan folder, once links are followed, it exits with 2 and writes nothing. Plans may share a folder.
+Keep the config and the program itself somewhere else.
 
 ## The config
 It's read at the start, and the saved plan is then made again, so restart after you edit it.

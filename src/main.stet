@@ -1,4 +1,4 @@
-// replanner --config FILE --drop FOLDER --plan FILE
+// replanner --config FILE --drop FOLDER --plan-folder FOLDER --plan FILE
 //
 // Exits with 0 when it's told to stop, 1 if it can't go on, and 2 for a bad option or config.
 import cli
@@ -57,14 +57,16 @@ claim never uses files except [
 
 // Replans a net's frequencies whenever the ionosonde writes a new sounding.
 data Options {
-  config: cli.File,  // the licensed channels and the limits, in JSON
-  drop: cli.File,    // the folder that the ionosonde writes *.sounding files into
-  plan: cli.File,    // where to keep the current plan
+  config: cli.File,       // the licensed channels and the limits, in JSON
+  drop: cli.File,         // the folder that the ionosonde writes *.sounding files into
+  plan_folder: cli.File,  // the folder that plans are kept in
+  plan: cli.File,         // where in that folder to keep the current plan
 }
 
 Options is cli.Cli {
   config as "--config FILE"
   drop as "--drop FOLDER"
+  plan_folder as "--plan-folder FOLDER"
   plan as "--plan FILE"
 }
 
@@ -76,7 +78,25 @@ fn report_failure(exit_code: u8, message: LogLine) -> u8 {
   exit_code
 }
 
-fn serve(net: Config, drop_path: Path, plan_path: Path) -> u8 {
+// Whether the plan is below the folder, once links are followed.
+fn is_inside(plan_path: Path, folder: Path) -> Bool {
+  // The limits in package.stet deny even a look along a link that leaves the plan folder.
+  {
+    target = file_details.resolve_link(plan_path)
+    io.is_within(target, folder) and not io.is_within(folder, target)
+  } catch io.Error { reason: :denied, .. } {
+    false
+  }
+}
+
+fn serve(net: Config, drop_path: Path, plan_folder: Path, plan_path: Path) -> u8 {
+  // Nothing is locked, and so nothing is written, for a plan that's outside the plan folder.
+  claim before PlanLock.acquire(path) { is_inside(path, plan_folder) returned true }
+
+  if not is_inside(plan_path, plan_folder) {
+    return report_failure(2, "the plan has to be inside the plan folder")
+  }
+
   // `is_within` wouldn't follow a link to a plan that hasn't been saved yet.
   if io.is_within(file_details.resolve_link(plan_path), drop_path) {
     return report_failure(2, "the plan has to be outside the drop folder")
@@ -100,7 +120,7 @@ fn main() -> u8 {
       return if tasks.is_canceled() { 0 } else { report_failure(2, "{e}") }
     }
 
-    serve(net, options.drop.path(), options.plan.path()) catch e {
+    serve(net, options.drop.path(), options.plan_folder.path(), options.plan.path()) catch e {
       if e is io.Error { reason: :canceled, .. } { 0 } else { report_failure(1, "{e}") }
     }
   })

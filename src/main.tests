@@ -8,7 +8,7 @@ import sim
 import system
 import time
 
-const command = "--config net.json --drop drop --plan plan.txt"
+const command = "--config net.json --drop drop --plan-folder . --plan plan.txt"
 const accepted = "drop/accepted/2027-01-07"
 const rejected = "drop/rejected/2027-01-07"
 
@@ -455,7 +455,7 @@ test "a second copy refuses to start" with scenarios {
 // The command for another replanner, which has a good sounding of 09:15 waiting in its own folder.
 fn rival_command(plan_path: Str) -> Text {
   write_file("other/b.sounding", sounded("09:15", "2.8", "6.0", "8.0"))
-  "--config net.json --drop other --plan {plan_path}"
+  "--config net.json --drop other --plan-folder . --plan {plan_path}"
 }
 
 test "a second replanner can't have the same plan until the first has ended" with scenarios {
@@ -526,7 +526,7 @@ test "a replanner whose lock no longer covers the plan doesn't write it" with sc
     is_link_turned = each(false, true)
     target: Path = if is_link_turned { "old.txt" } else { "plan.txt" }
     main_host().run_function(() => file_details.make_symlink(target, "link"))
-    first = start_command("--config net.json --drop drop --plan link")
+    first = start_command("--config net.json --drop drop --plan-folder . --plan link")
     wait(1s)
     main_host().run_function(() => {
       if is_link_turned {
@@ -563,9 +563,14 @@ test "different plans may share a folder" with scenarios {
 test "it doesn't start on a bad config, a missing folder or a file that isn't a plan"
     with scenarios {
   with_machine(() => {
-    expect run_command("--config net.json --drop nowhere --plan plan.txt").exit_code == 1
-    expect run_command("--config net.json --drop drop --plan nowhere/plan.txt").exit_code == 1
-    expect run_command("--config net.json --drop drop --plan drop/plan.sounding").exit_code == 2
+    expect run_command("--config net.json --drop nowhere --plan-folder . --plan plan.txt").exit_code
+      == 1
+    expect run_command(
+      "--config net.json --drop drop --plan-folder . --plan nowhere/plan.txt"
+    ).exit_code == 1
+    expect run_command(
+      "--config net.json --drop drop --plan-folder . --plan drop/plan.sounding"
+    ).exit_code == 2
 
     write_file("plan.txt", "a shopping list\n")
     expect run_command(command).exit_code == 1 and read_file("plan.txt") == "a shopping list\n"
@@ -586,6 +591,77 @@ test "it doesn't start if a link leads the plan into the drop folder" with scena
 
     process = start_command(command)
     expect process.wait_for_exit(1s) == 2 and left_in_drop() == ".keep"
+  })
+}
+
+const without_plan = "--config net.json --drop drop"
+
+// Like `with_example_net`, with a sounding waiting, and empty folders named plans and other.
+fn with_plan_folder(scene: fn()) {
+  with_example_net(() => {
+    write_file("drop/a.sounding", good_morning)
+    main_host().run_function(() => {
+      io.make_folders("plans")
+      io.make_folders("other")
+    })
+
+    scene()
+  })
+}
+
+fn every_file() -> List<Text> {
+  main_host().run_function(() => io.walk(".", _ => true).map(entry => copy entry.name))
+}
+
+test "it writes nothing without a plan folder, or for a plan that's outside it" with scenarios {
+  with_plan_folder(() => {
+    main_host().run_function(() => {
+      file_details.make_symlink("../other/plan.txt", "plans/away")
+      file_details.make_symlink("../other", "plans/elsewhere")
+      file_details.make_symlink("plan.txt", "other/link")
+    })
+
+    before = every_file()
+    expect run_command("{without_plan} --plan plans/plan.txt").exit_code == 2
+
+    path = each(
+      "other/plan.txt",
+      "plans.txt",
+      "plans",
+      "plans/../plan.txt",
+      "plans/away",
+      "plans/elsewhere/plan.txt",
+      "other/link",
+    )
+    refusal = run_command("{without_plan} --plan-folder plans --plan {path}")
+    expect refusal.exit_code == 2
+    expect refusal.stderr.ends_with("error: the plan has to be inside the plan folder\n")
+    expect every_file() == before
+  })
+}
+
+test "a plan may be anywhere in the plan folder, and a link from outside finds it taken"
+    with scenarios {
+  with_plan_folder(() => {
+    (folder, path) =
+      (each("plans", "plans/", "alias"), each("plans/plan.txt", "plans/net/plan.txt"))
+    main_host().run_function(() => {
+      io.make_folders("plans/net")
+      io.make_folders("drop2")
+      file_details.make_symlink("plans", "alias")
+      file_details.make_symlink(system.any_path("../{path}"), "other/link")
+    })
+
+    first = start_command("{without_plan} --plan-folder {folder} --plan {path}")
+    wait(1s)
+    expect has(accepted, "a") and read_file(path) is some(text) and text.contains("7650 kHz")
+    expect run_command("--config net.json --drop drop2 --plan-folder plans --plan other/link")
+      == CommandResult {
+        exit_code: 1,
+        stderr: "error: another replanner has the plan other/link\n",
+      }
+
+    stop(first)
   })
 }
 

@@ -53,7 +53,7 @@ for minute in range(0, days * 24 * 60, 15):
 
 began = time.monotonic()
 with open("log", "w") as log:
-    options = ["--config", "net.json", "--drop", "drop", "--plan", "plan.txt"]
+    options = ["--config", "net.json", "--drop", "drop", "--plan-folder", ".", "--plan", "plan.txt"]
     program = subprocess.Popen([os.environ["PROGRAM"], *options], stderr=log)
 try:
     while any(drop.glob("*.sounding")):

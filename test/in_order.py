@@ -30,7 +30,7 @@ def wait_until(is_done):
 
 
 with log.open("w") as output:
-    options = ["--config", "net.json", "--drop", "drop", "--plan", "plan.txt"]
+    options = ["--config", "net.json", "--drop", "drop", "--plan-folder", ".", "--plan", "plan.txt"]
     program = subprocess.Popen([os.environ["PROGRAM"], *options], stderr=output)
 try:
     wait_until(lambda: "watching" in log.read_text())

@@ -49,7 +49,7 @@ def values(pattern, label):
 
 
 with log.open("w") as output:
-    options = ["--config", "net.json", "--drop", "drop", "--plan", "plan.txt"]
+    options = ["--config", "net.json", "--drop", "drop", "--plan-folder", ".", "--plan", "plan.txt"]
     program = subprocess.Popen([os.environ["PROGRAM"], *options], stderr=output)
 try:
     send(0, "6")

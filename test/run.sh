@@ -17,7 +17,8 @@ start() {
   : > log
   # $pid is timeout's, which can't pass a SIGKILL on, so the program's own is noted too.
   timeout 120 sh -c 'echo $$ > program.pid; exec "$@"' sh \
-    "$PROGRAM" --config net.json --drop "${1:-drop}" --plan "${2:-plan.txt}" 2>> log &
+    "$PROGRAM" --config net.json --drop "${1:-drop}" --plan "${2:-plan.txt}" \
+    --plan-folder "${3:-.}" 2>> log &
   pid=$!
   eventually grep -q watching log
 }
@@ -75,7 +76,7 @@ is_planned 7195 5357 || fail "a file was taken from its writer"
 exec 3>&-
 eventually is_planned 3815 none
 
-timeout 5 "$PROGRAM" --config net.json --drop drop --plan other.txt 2> second || true
+timeout 5 "$PROGRAM" --config net.json --drop drop --plan-folder . --plan other.txt 2> second || true
 grep -q 'another replanner' second || fail "a second copy started"
 
 kill "$pid"
@@ -88,7 +89,7 @@ ln -s ../plan.txt links/plan
 scaled 10:30 3.0 9.0 > other/f.sounding
 cp plan.txt before
 code=0
-timeout 5 "$PROGRAM" --config net.json --drop other --plan links/plan 2> second || code=$?
+timeout 5 "$PROGRAM" --config net.json --drop other --plan-folder . --plan links/plan 2> second || code=$?
 [ "$code" = 1 ] && grep -q 'another replanner has the plan' second || fail "two had one plan"
 cmp plan.txt before && [ "$(ls -A other)" = f.sounding ] || fail "the second one changed something"
 
@@ -96,6 +97,22 @@ kill -KILL "$(cat program.pid)"
 expect_exit 137
 start other links/plan
 eventually is_planned 7195 5357
+kill "$pid"
+expect_exit 0
+
+# The runtime's limits allow a link into the plan folder. One that leaves it is a bad option.
+mkdir plans away
+ln -s ../plans/plan links/in
+ln -s ../away/plan plans/out
+ln -s ../away plans/through
+for path in away/plan plans/out plans/through/plan; do
+  code=0
+  timeout 5 "$PROGRAM" --config net.json --drop drop --plan-folder plans --plan $path 2> log || code=$?
+  [ "$code" = 2 ] && [ -z "$(ls -A away)" ] || fail "$path wasn't refused"
+done
+
+start drop links/in plans
+[ -f plans/plan ] || fail "the link wasn't followed"
 kill "$pid"
 expect_exit 0
 
