@@ -1,0 +1,82 @@
+// What's remembered of the accepted soundings: the last one, and the lowest MUF of each clock hour.
+import time
+import ./sounding { Kilohertz, Sounding }
+
+const max_days = 14
+
+// How many days back to look.
+pub type Days = Int where 0 <= it <= max_days
+
+// Counted in UTC from the start of 1970.
+pub type ClockHour = Int
+
+// An hour with no accepted sounding has no low.
+pub type History { pub readonly last: Sounding, pub readonly lows: Map<ClockHour, Kilohertz> }
+  // It has nothing older than 14 days need, and nothing from after its last sounding.
+  claim every hour, _ in @lows { 0 <= clock_hour(@last.taken) - hour <= 14 * 24 }
+  claim @lows.get(clock_hour(@last.taken)) is some(low) and low <= @last.muf
+
+// A row's usual MUF, and the number of lows that it's the median of.
+pub data Usual { muf: Kilohertz?, days: Size }
+
+pub fn clock_hour(taken: Moment) -> ClockHour {
+  claim result * 3_600_000_000 <= taken.micros() < (result + 1) * 3_600_000_000
+
+  taken.micros().floor_div(1h.micros())
+}
+
+pub fn History.new(first: Sounding) -> History {
+  claim result.last == first
+  claim every hour: ClockHour {
+    result.lows.get(hour) == if hour == clock_hour(first.taken) { first.muf } else { none }
+  }
+
+  var lows = Map<ClockHour, Kilohertz>()
+  lows[clock_hour(first.taken)] = first.muf
+  History { last: first, lows }
+}
+
+// The clock hour that holds the last sounding.
+pub fn History.hour(self) -> ClockHour { clock_hour(@last.taken) }
+
+// The row of the plan that the last sounding is in.
+pub fn History.own_row(self) -> time.Hour { @hour().floor_mod(24) }
+
+// Returns the history once `next` has been accepted too.
+pub fn History.followed_by(self, next: Sounding) -> History {
+  require next.taken > @last.taken
+  claim result.last == next
+
+  // Only its own hour's low can change, and a low is only forgotten once 14 days don't need it.
+  claim every hour: ClockHour {
+    result.lows.get(hour)
+      == if hour == result.hour() {
+        min(@lows.get(hour) else next.muf, next.muf)
+      } else if hour >= result.hour() - 14 * 24 {
+        @lows.get(hour)
+      } else {
+        none
+      }
+  }
+
+  now = clock_hour(next.taken)
+  var lows = copy @lows
+  lows.retain((hour, _) => hour >= now - max_days * 24)
+  lows[now] = min(lows.get(now) else next.muf, next.muf)
+  History { last: next, lows }
+}
+
+// Goes by the `days` × 24 clock hours just before the last sounding's.
+pub fn History.usual(self, row: time.Hour, days: Days) -> Usual {
+  now = @hour()
+  lows = @lows.filter_map((hour, low) => {
+    if hour.floor_mod(24) == row and now - days * 24 <= hour < now { low } else { none }
+  })
+
+  Usual { muf: median(lows), days: lows.size }
+}
+
+// Of an even number, it's the lower middle one.
+fn median(mufs: [Kilohertz]) -> Kilohertz? {
+  if mufs.is_empty() { none } else { mufs.sorted()[(mufs.size - 1) / 2] }
+}
