@@ -1,6 +1,7 @@
 // What the net has chosen: its licensed channels and its limits.
 import json { Json }
 import time
+import ./history { Days }
 import ./screening { MufPercent, Rate }
 
 // In kilohertz. It has a decimal place for channels such as 5330.5.
@@ -20,6 +21,7 @@ pub data Config {
   max_rate_khz_per_minute: Rate,
   working_percent_of_muf: Percent = 85,
   max_muf_percent_of_fof2: MufPercent = 500,
+  history_days: Days = 7,
 }
 
 pub Config is Json

@@ -7,12 +7,13 @@ fn licensed_hours(channel: Str) -> List<Int> {
   List.filled_by(24, hour => hour).filter(hour => found.is_licensed_at(hour))
 }
 
-test "the defaults are the whole day, 85% of the MUF, and a MUF of up to 500% of foF2" {
+test "the defaults are the whole day, 85% of the MUF, a MUF of up to 500% of foF2, and 7 days" {
   expect with_channels(`{"khz": 5330.5}`) == Config {
     channels: [Channel { khz: 5330.5, from_hour: 0, to_hour: 24 }],
     max_rate_khz_per_minute: 100,
     working_percent_of_muf: 85,
     max_muf_percent_of_fof2: 500,
+    history_days: 7,
   }
 }
 

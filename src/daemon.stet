@@ -41,14 +41,14 @@ pub fn run(net: Config, folder: DropFolder, take lock: PlanLock) {
   claim before plan_file.save(path, made) {
     path == plan_path
       and if Planner.consider called {
-        last Planner.consider(_, next, _) returned :accepted and made.sounding == next
+        last Planner.consider(_, next, _) returned :accepted and made.history.last == next
       } else {
-        last plan_file.last_accepted(plan_path) returned saved and saved == made.sounding
+        last plan_file.load(plan_path) returned saved and saved == made.history
       }
   }
 
   claim before plan_file.save_placeholder(_) {
-    last plan_file.last_accepted(plan_path) returned none and Planner.consider never called
+    last plan_file.load(plan_path) returned none and Planner.consider never called
   }
 
   // What's judged is what was read from the file once it was held.
@@ -65,7 +65,7 @@ pub fn run(net: Config, folder: DropFolder, take lock: PlanLock) {
       and (verdict is :repeat
         or (verdict is :accepted
           and last plan_file.save(_, made) returned _
-          and made.sounding == next))
+          and made.history.last == next))
   }
 
   claim before DropFolder.set_aside(_, held, _, _) {
@@ -82,14 +82,14 @@ pub fn run(net: Config, folder: DropFolder, take lock: PlanLock) {
       and if Planner.consider called {
         is_as_last_left(judge)
       } else {
-        last plan_file.last_accepted(plan_path) returned saved and judge.last_accepted() == saved
+        last plan_file.load(plan_path) returned saved and judge.history() == saved
       }
   }
 
   // The watch begins before the first listing, so that no file can arrive unseen between the two.
   var watch = file_watch.watch_tree_filtered(folder.top, [], is_ignored)
   watched = io.stat(folder.top) else fail FolderGone {}
-  planner = Planner.new(net, plan_file.last_accepted(lock.plan_path))
+  planner = Planner.new(net, plan_file.load(lock.plan_path))
   var daemon = Daemon { folder, lock, planner, patience: Patience.new() }
 
   // The licensed list may have changed since the last run. And if the plan can't be saved, it's
@@ -208,7 +208,7 @@ fn Daemon.is_ready(edit self, arrival: Arrival) -> Bool {
 fn Daemon.judge(edit self, held: Held, next: Sounding) -> Bool {
   // The plan file is only written for a sounding that has just been accepted.
   claim before plan_file.save(_, made) {
-    last Planner.consider returned :accepted and made.sounding == next
+    last Planner.consider returned :accepted and made.history.last == next
   }
 
   claim plan_file.save_placeholder never called

@@ -36,6 +36,17 @@ pub fn History.new(first: Sounding) -> History {
   History { last: first, lows }
 }
 
+// Returns none if no run of soundings that ends with `last` could have left these lows.
+pub fn History.restore(last: Sounding, take lows: Map<ClockHour, Kilohertz>) -> History? {
+  claim if result is some(known) { known.last == last and known.lows == old lows }
+
+  now = clock_hour(last.taken)
+  is_possible = lows.all((hour, _) => now - max_days * 24 <= hour <= now)
+    and lows.get(now) is some(low)
+    and low <= last.muf
+  if is_possible { History { last, lows } } else { none }
+}
+
 // The clock hour that holds the last sounding.
 pub fn History.hour(self) -> ClockHour { clock_hour(@last.taken) }
 

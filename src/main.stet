@@ -29,9 +29,9 @@ claim before Planner.consider(judge, _, _) {
 claim before plan_file.save(_, made) {
   if Planner.consider called {
     any settings.json_file<Config>(_, _) returned net {
-      made.sounding.fo_f2 * 100
-        <= made.sounding.muf * 100
-        <= made.sounding.fo_f2 * net.max_muf_percent_of_fof2
+      made.history.last.fo_f2 * 100
+        <= made.history.last.muf * 100
+        <= made.history.last.fo_f2 * net.max_muf_percent_of_fof2
     }
   }
 }

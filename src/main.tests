@@ -52,7 +52,7 @@ fn reason_for(name: Str) -> Text? { read_file("{rejected}/{name}.sounding.reason
 fn planned() -> Text? {
   text = read_file("plan.txt") else panic("the plan file is missing")
   if text == "# No sounding has been accepted yet\n" { return none }
-  (try text.lines().last()).words().list()[1..].join(" ")
+  planned_hours()[23]
 }
 
 const example_net: [u8] = embed "../example/net.json"
@@ -440,6 +440,24 @@ test "a restart remembers the last accepted sounding, and takes up a new licence
     wait(1s)
     expect has(rejected, "c") and planned() == "7100 5357"
     stop(second)
+  })
+}
+
+test "it leaves a plan file alone if its remembered MUFs can't be read" with scenarios {
+  with_machine(() => {
+    first = start_watching()
+    deliver("a", scaled("09:00"))
+    stop(first)
+
+    damaged = (read_file("plan.txt") else panic("the plan file is missing")).replace("Z 9.0", "Z ?")
+    write_file("plan.txt", damaged)
+    deliver("b", scaled("09:15"))
+    expect run_command(command) == CommandResult {
+      exit_code: 1,
+      stderr: "error: the plan file's remembered MUFs are damaged at line 35\n",
+    }
+
+    expect read_file("plan.txt") == damaged and has("drop", "b")
   })
 }
 
@@ -1002,9 +1020,12 @@ fn model_plan(net: Choices, muf_khz: Int) -> List<Text> {
   })
 }
 
-fn planned_hours() -> List<Text> {
+fn planned_hours() -> List<Text> { rows().map(row => row.words().list()[..2].join(" ")) }
+
+// Returns each hour's row, without its first column or its padding.
+fn rows() -> List<Text> {
   text = read_file("plan.txt") else panic("the plan file is missing")
-  text.lines().last_items(24).map(line => line.words().list()[1..].join(" "))
+  text.lines()[8..32].map(line => line.words().list()[1..].join(" "))
 }
 
 test "it matches a simple model, for any config and with or without restarts" (

@@ -1,14 +1,15 @@
-// The frequency plan that follows from one sounding.
+// The frequency plan that follows from the accepted soundings.
 import time
 import ./config { Channel, Config, Frequency }
-import ./sounding { Sounding }
+import ./history { History }
 
-// The channels for one hour. Either is none if too few channels are usable then.
-pub data Block { primary: Frequency?, backup: Frequency? }
+// The channels for one hour. Either is none if too few channels are usable then. `days` is the
+// number of lows behind the hour's usual MUF.
+pub data Block { primary: Frequency?, backup: Frequency?, limit_khz: Int, days: Size }
 
 // `blocks` has one for each hour of the UTC day, from midnight.
 pub type Plan {
-  pub readonly sounding: Sounding,
+  pub readonly history: History,
   pub readonly limit_khz: Int,
   pub readonly blocks: List<Block>,
 }
@@ -40,7 +41,7 @@ pub spec fn is_best(block: Block, hour: time.Hour, channels: [Channel], limit_kh
 // All that a plan promises. The working limit is the net's share of the MUF, rounded down.
 pub spec fn is_right(plan: Plan, net: Config) -> Bool {
   plan.limit_khz * 100
-      <= plan.sounding.muf * net.working_percent_of_muf
+      <= plan.history.last.muf * net.working_percent_of_muf
       < (plan.limit_khz + 1) * 100
     and plan.blocks.size == 24
     and every hour in 0..24 {
@@ -48,21 +49,24 @@ pub spec fn is_right(plan: Plan, net: Config) -> Bool {
     }
 }
 
-pub fn Plan.new(net: Config, basis: Sounding) -> Plan {
-  claim result.sounding == basis and is_right(result, net)
+pub fn Plan.new(net: Config, known: History) -> Plan {
+  claim result.history == known and is_right(result, net)
 
-  limit_khz = basis.muf * net.working_percent_of_muf / 100
-  blocks = List.filled_by(24, hour => choose(net.channels, hour, limit_khz))
-  Plan { sounding: basis, limit_khz, blocks }
+  limit_khz = known.last.muf * net.working_percent_of_muf / 100
+  blocks = List.filled_by(24, hour => {
+    choose(net.channels, hour, limit_khz, known.usual(hour, net.history_days).days)
+  })
+
+  Plan { history: known, limit_khz, blocks }
 }
 
 // The highest channel is the best one, since the D layer absorbs it least.
-fn choose(channels: [Channel], hour: time.Hour, limit_khz: Int) -> Block {
+fn choose(channels: [Channel], hour: time.Hour, limit_khz: Int, days: Size) -> Block {
   claim is_best(result, hour, channels, limit_khz)
 
   usable = channels
     .filter(channel => channel.is_licensed_at(hour) and channel.khz.units <= limit_khz * 10)
     .map(channel => channel.khz)
-  primary = usable.max() else return Block { primary: none, backup: none }
-  Block { primary, backup: usable.filter(khz => khz < primary).max() }
+  primary = usable.max() else return Block { primary: none, backup: none, limit_khz, days }
+  Block { primary, backup: usable.filter(khz => khz < primary).max(), limit_khz, days }
 }

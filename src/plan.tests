@@ -1,3 +1,5 @@
+import ./sounding { Sounding }
+
 const channels: List<Channel> = [
   Channel { khz: 7195, from_hour: 6, to_hour: 18 },
   Channel { khz: 3815 },
@@ -7,27 +9,29 @@ const channels: List<Channel> = [
 
 fn plan_for(muf: sounding.Kilohertz, licensed: config.Channels = channels) -> Plan {
   net = Config { channels: licensed, max_rate_khz_per_minute: 100 }
-  Plan.new(net, Sounding { taken: Moment.epoch(), fo_e: 2850, fo_f2: 6425, muf })
+  Plan.new(net, History.new(Sounding { taken: Moment.epoch(), fo_e: 2850, fo_f2: 6425, muf }))
 }
+
+fn Block.pair(self) -> (Frequency?, Frequency?) { (@primary, @backup) }
 
 test "each hour gets the two highest channels that are licensed then, under 85% of the MUF" {
   plan = plan_for(9801)
   expect plan.limit_khz == 8330
-  expect plan.blocks[each(6..18)] == Block { primary: 7195, backup: 5330.5 }
-  expect plan.blocks[each(0, 5, 18, 23)] == Block { primary: 5330.5, backup: 3815 }
+  expect plan.blocks[each(6..18)].pair() == (7195, 5330.5)
+  expect plan.blocks[each(0, 5, 18, 23)].pair() == (5330.5, 3815)
 }
 
 test "a channel at the limit is used, and one half a kilohertz above it isn't" {
   expect plan_for(12_000).blocks[0].primary == 10_200
   expect plan_for(6271).limit_khz == 5330
-  expect plan_for(6271).blocks[0] == Block { primary: 3815, backup: none }
+  expect plan_for(6271).blocks[0].pair() == (3815, none)
 }
 
 test "a block is empty if every channel is above the limit" {
-  expect plan_for(4000).blocks.all(block => block == Block { primary: none, backup: none })
+  expect plan_for(4000).blocks.all(block => block.pair() == (none, none))
 }
 
 test "a channel that's listed twice isn't its own backup" {
   twice = [Channel { khz: 3815 }, Channel { khz: 3815, from_hour: 6 }]
-  expect plan_for(9800, twice).blocks[12] == Block { primary: 3815, backup: none }
+  expect plan_for(9800, twice).blocks[12].pair() == (3815, none)
 }

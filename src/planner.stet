@@ -1,25 +1,27 @@
 // Holds the current plan, and replaces it whenever a sounding is accepted.
 import ./config { Config }
+import ./history { History }
 import ./plan { Plan }
 import ./screening { Rejection }
 import ./sounding { Sounding }
 
-// The last accepted sounding is kept only in the plan, so the two can't disagree.
+// The history is kept only in the plan, so the two can't disagree.
 pub type Planner { pub readonly net: Config, pub readonly current: Plan? }
   claim if @current is some(made) { plan.is_right(made, @net) }
 
 // A `repeat` is the last accepted sounding over again.
 pub type Verdict = accepted | repeat | rejected(Rejection)
 
-// `last` is the last sounding that an earlier run accepted.
-pub fn Planner.new(take net: Config, last: Sounding?) -> Planner {
-  claim result.net == old net and result.last_accepted() == last
+// `saved` is what an earlier run remembered.
+pub fn Planner.new(take net: Config, saved: History?) -> Planner {
+  claim result.net == old net and result.history() == saved
 
-  current = last.map(basis => Plan.new(net, basis))
+  current = saved.map(known => Plan.new(net, known))
   Planner { net, current }
 }
 
-pub fn Planner.last_accepted(self) -> Sounding? { @current?.sounding }
+pub fn Planner.history(self) -> History? { @current?.history }
+pub fn Planner.last_accepted(self) -> Sounding? { @current?.history.last }
 
 pub fn Planner.consider(edit self, next: Sounding, now: Moment) -> Verdict {
   claim (result is :accepted)
@@ -53,7 +55,8 @@ pub fn Planner.consider(edit self, next: Sounding, now: Moment) -> Verdict {
     return :rejected(reason)
   }
 
-  @current = Plan.new(@net, next)
+  known = if @current is some(made) { made.history.followed_by(next) } else { History.new(next) }
+  @current = Plan.new(@net, known)
   :accepted
 }
 
@@ -66,7 +69,7 @@ pub proof fn does_no_harm(planner: Planner, hour: Int) {
     every picked in [block.primary, block.backup] {
       if picked is some(khz) {
         planner.net.channels.any(channel => channel.khz == khz)
-          and khz.units <= made.limit_khz * 10 <= made.sounding.muf * 10
+          and khz.units <= made.limit_khz * 10 <= made.history.last.muf * 10
       }
     } and (block.backup is none or block.backup != block.primary)
   }

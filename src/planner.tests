@@ -21,7 +21,7 @@ test "each accepted sounding makes a fresh plan" {
 }
 
 test "later soundings are compared with the last accepted one, and not with a rejected one" {
-  var planner = Planner.new(net, at(0, 6000))
+  var planner = Planner.new(net, History.new(at(0, 6000)))
   expect planner.consider(at(15, 2000, muf: 5000), now) is :rejected(_)
   expect planner.consider(at(30, 2000, muf: 5000), now) is :rejected(_)
   expect planner.primary() == 7195
@@ -29,13 +29,13 @@ test "later soundings are compared with the last accepted one, and not with a re
 }
 
 test "a real jump is believed once enough time has passed" {
-  var planner = Planner.new(net, at(0, 6000))
+  var planner = Planner.new(net, History.new(at(0, 6000)))
   expect planner.consider(at(15, 3000), now) is :rejected(_)
   expect planner.consider(at(30, 3000), now) == :accepted
 }
 
 test "the same sounding again is a repeat, but another from the same time is rejected" {
-  var planner = Planner.new(net, at(0, 6000))
+  var planner = Planner.new(net, History.new(at(0, 6000)))
   expect planner.consider(at(0, 6000), now) == :repeat
   expect planner.consider(at(0, 6001), now) is :rejected(:not_newer(_))
 }

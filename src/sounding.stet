@@ -77,18 +77,20 @@ fn read_fo_e(lines: [Str]) -> Kilohertz? {
 }
 
 fn read_frequency(lines: [Str], field: Field) -> Kilohertz {
-  megahertz = Megahertz.read(value_of(lines, field)) else fail Malformed.bad_frequency(field)
-  Kilohertz.of(megahertz.units) else fail Malformed.bad_frequency(field)
+  read_megahertz(value_of(lines, field)) else fail Malformed.bad_frequency(field)
 }
+
+pub fn read_megahertz(text: Str) -> Kilohertz? { Kilohertz.of((try Megahertz.read(text)).units) }
+pub fn megahertz_text(khz: Kilohertz) -> Text { Megahertz.units(khz).text() }
 
 // Returns the lines that `parse` reads back as this sounding.
 pub fn Sounding.file_text(self) -> Text {
-  fo_e = @fo_e.map(khz => Megahertz.units(khz).text()) else "none"
+  fo_e = @fo_e.map(khz => megahertz_text(khz)) else "none"
   """
     time {time_text(@taken)}
     foE  {fo_e}
-    foF2 {Megahertz.units(@fo_f2)}
-    MUF  {Megahertz.units(@muf)}
+    foF2 {megahertz_text(@fo_f2)}
+    MUF  {megahertz_text(@muf)}
 
     """
 }

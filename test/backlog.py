@@ -69,6 +69,6 @@ for verdict, names in expected.items():
 assert {path.stem for path in drop.glob("rejected/*/*.reason")} == expected["rejected"]
 
 usable = [str(khz) for khz in reversed(CHANNELS) if khz * 100 <= last[3] * 85]
-rows = [line.split()[1:] for line in pathlib.Path("plan.txt").read_text().splitlines()[-24:]]
+rows = [line.split()[1:3] for line in pathlib.Path("plan.txt").read_text().splitlines()[8:32]]
 assert rows == [usable[:2]] * 24, rows
 print({verdict: len(names) for verdict, names in expected.items()}, f"{time.monotonic() - began:.1f} s")

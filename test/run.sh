@@ -31,7 +31,7 @@ expect_exit() {
 }
 
 scaled() { printf 'time 2020-06-01T%s:00Z\nfoE 3.0\nfoF2 %s\nMUF %s\n' "$@"; }
-is_planned() { grep -Eq "^23-24 +$1 +$2\$" plan.txt; }
+is_planned() { grep -Eq "^23-24 +$1 +$2 " plan.txt; }
 
 # As a function, it looks for the day's folder afresh at each try.
 has_reason() { grep -q "$2" drop/rejected/*/"$1".sounding.reason; }
