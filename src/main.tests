@@ -128,10 +128,13 @@ test "the net's own percentage and rate are the ones that are used" with scenari
 
 const good_morning = sounded("09:00", "2.8", "6.0", "9.0")
 
-fn set_max_muf_percent(percent: Int) {
+// Writes the example's config with one more setting.
+fn set_in_config(name: Str, value: Int) {
   rest = example_net.utf8_lossy()
-  write_file("net.json", "\{\"max_muf_percent_of_fof2\": {percent},{rest.trim_prefix("\{")}")
+  write_file("net.json", "\{\"{name}\": {value},{rest.trim_prefix("\{")}")
 }
+
+fn set_max_muf_percent(percent: Int) { set_in_config("max_muf_percent_of_fof2", percent) }
 
 test "a sounding with an impossible MUF is rejected, and changes nothing" with scenarios {
   with_example_net(() => {
@@ -263,6 +266,113 @@ test "a plan is a warning if even one hour lacks a backup" with scenarios {
     deliver("a", scaled("09:00", muf: "7.0"))
     stop(process)
     expect process.stderr().lines().last() == "{logged} limit_khz=5950"
+  })
+}
+
+// A sounding of 2026, where `when` is like "10-07T09:00:00".
+fn dated(when: Str, muf: Str) -> Text { "time 2026-{when}Z\nfoE none\nfoF2 3.0\nMUF {muf}\n" }
+
+fn send(when: Str, muf: Str) { deliver(when, dated(when, muf)) }
+
+// The ticket's sounding A, whose working limit is 7650 kHz.
+fn send_a() { send("10-07T09:00:00", "9.0") }
+
+fn restart_with(process: HostProcess, name: Str, value: Int) -> HostProcess {
+  stop(process)
+  set_in_config(name, value)
+  start_watching()
+}
+
+fn send_an_evening_and_a() {
+  send("10-06T22:00:00", "5.0")
+  send("10-06T22:59:59", "4.6")
+  send("10-06T23:00:00", "7.0")
+  send_a()
+}
+
+test "an hour's limit follows its lowest MUF, and is never above the working limit" with scenarios {
+  with_example_net(() => {
+    process = start_watching()
+    send_an_evening_and_a()
+    expect rows()[9] == "7195 5330.5 7650 0" and rows()[21] == "5330.5 3815 7650 0"
+    expect rows()[22] == "3815 1995 3910 1" and rows()[23] == "5330.5 3815 5950 1"
+    expect process.stderr().lines().last()
+      == `info: replanned channels="00-06 5330.5/3815, 06-18 7195/5330.5, 18-22 5330.5/3815, 22-23 3815/1995, 23-24 5330.5/3815" limit_khz=7650`
+
+    send("10-07T09:15:00", "5.0")
+    expect rows()[22] == "3815 1995 3910 1" and rows()[23] == "3815 1995 4250 1"
+    stop(process)
+  })
+}
+
+test "a new history_days applies to the remembered MUFs, and has a range" with scenarios {
+  with_example_net(() => {
+    var process = start_watching()
+    for day, muf in ["5.0", "8.0", "3.0", "7.0"] { send("10-0{day + 3}T22:00:00", muf) }
+    send_a()
+    expect rows()[22] == "3815 1995 4250 4"
+    at_first = read_file("plan.txt")
+
+    process = restart_with(process, "history_days", 3)
+    expect rows()[22] == "5330.5 3815 5950 3"
+    process = restart_with(process, "history_days", 0)
+    expect rows()[22] == "5330.5 3815 7650 0"
+    process = restart_with(process, "history_days", 7)
+    expect read_file("plan.txt") == at_first
+
+    // None of these MUFs but 3.0 would be accepted now.
+    process = restart_with(process, "max_muf_percent_of_fof2", 100)
+    expect read_file("plan.txt") == at_first
+    stop(process)
+
+    for days in [15, -1] {
+      set_in_config("history_days", days)
+      refusal = run_command(command)
+      expect refusal.exit_code == 2 and refusal.stderr.contains("history_days")
+    }
+  })
+}
+
+test "the days are counted in clock hours, and older lows are kept for a longer setting"
+    with scenarios {
+  with_example_net(() => {
+    first = start_watching()
+    send("09-30T08:59:59", "5.0")
+    send("09-30T10:00:00", "6.0")
+    send_a()
+    expect rows()[8] == "7195 5330.5 7650 0" and rows()[10] == "3815 none 5100 1"
+
+    second = restart_with(first, "history_days", 8)
+    expect rows()[8] == "3815 none 4250 1"
+    stop(second)
+  })
+}
+
+test "a storm lowers the other hours, and a good day doesn't raise them" with scenarios {
+  with_example_net(() => {
+    process = start_watching()
+    send("10-06T09:00:00", "12.0")
+    send("10-06T22:00:00", "7.001")
+    send_a()
+    expect rows()[9] == "7195 5330.5 7650 1" and rows()[22] == "3815 1995 4462 1"
+
+    send("10-07T09:15:00", "13.0")
+    expect rows()[9] == "10200 7195 11050 1" and rows()[22] == "5330.5 3815 5950 1"
+    stop(process)
+  })
+}
+
+test "an hour where nothing fits gets a doubtful primary, if the working limit allows"
+    with scenarios {
+  with_example_net(() => {
+    process = start_watching()
+    send("10-06T07:00:00", "4.0")
+    send_a()
+    expect rows()[7] == "3815 none 3400 1 doubtful"
+
+    send("10-07T09:15:00", "4.4")
+    expect rows()[7] == "none none 3400 1"
+    stop(process)
   })
 }
 
@@ -1001,7 +1111,7 @@ fn start_with(net: Choices) -> HostProcess {
     "net.json",
     net_json
       .replace("5357", "5357, {hours}")
-      .replace("100,", "{net.khz_per_minute()}, {percents},"),
+      .replace("100,", "{net.khz_per_minute()}, {percents}, \"history_days\": 0,"),
   )
   start_watching()
 }

@@ -2,12 +2,18 @@
 import time
 import ./config { Channel, Config, Frequency }
 import ./history { History }
+import ./sounding { Kilohertz }
 
-// The channels for one hour. Either is none if too few channels are usable then. `days` is the
-// number of lows behind the hour's usual MUF.
-pub data Block { primary: Frequency?, backup: Frequency?, limit_khz: Int, days: Size }
+// The channels for one hour. Either is none if too few channels are usable then.
+pub data Block {
+  primary: Frequency?,
+  backup: Frequency?,
+  limit_khz: Int,
+  days: Size,         // the number of lows behind the hour's usual MUF
+  is_doubtful: Bool,  // whether the primary is above the hour's limit
+}
 
-// `blocks` has one for each hour of the UTC day, from midnight.
+// `blocks` has one for each hour of the UTC day, from midnight. `limit_khz` is the working limit.
 pub type Plan {
   pub readonly history: History,
   pub readonly limit_khz: Int,
@@ -38,6 +44,49 @@ pub spec fn is_best(block: Block, hour: time.Hour, channels: [Channel], limit_kh
     }
 }
 
+// No channel is within the block's limit, so it has the lowest usable one, if there is one.
+pub spec fn is_last_resort(
+  block: Block,
+  hour: time.Hour,
+  channels: [Channel],
+  working_khz: Int,
+) -> Bool {
+  block.backup is none
+    and block.is_doubtful == (block.primary is not none)
+    and (if block.primary is some(primary) { is_usable(primary, hour, channels, working_khz) })
+    and every channel in channels {
+      if channel.khz.units <= working_khz * 10 and channel.is_licensed_at(hour) {
+        block.primary is some(lowest) and lowest <= channel.khz
+      }
+    }
+}
+
+pub spec fn has_right_channels(
+  block: Block,
+  hour: time.Hour,
+  channels: [Channel],
+  working_khz: Int,
+) -> Bool {
+  if channels.any(each => each.khz.units <= block.limit_khz * 10 and each.is_licensed_at(hour)) {
+    is_best(block, hour, channels, block.limit_khz) and not block.is_doubtful
+  } else {
+    is_last_resort(block, hour, channels, working_khz)
+  }
+}
+
+// An hour's limit, by the owner's three rules.
+pub spec fn right_limit(known: History, hour: time.Hour, net: Config) -> Int {
+  working = known.last.muf * net.working_percent_of_muf / 100
+  if hour == known.own_row() { return working }
+  usual = known.usual(hour, net.history_days).muf else return working
+  expected = match known.usual(known.own_row(), net.history_days).muf {
+    some(own) if known.last.muf < own => usual * known.last.muf / own
+    else => usual
+  }
+
+  min(expected * net.working_percent_of_muf / 100, working)
+}
+
 // All that a plan promises. The working limit is the net's share of the MUF, rounded down.
 pub spec fn is_right(plan: Plan, net: Config) -> Bool {
   plan.limit_khz * 100
@@ -45,7 +94,9 @@ pub spec fn is_right(plan: Plan, net: Config) -> Bool {
       < (plan.limit_khz + 1) * 100
     and plan.blocks.size == 24
     and every hour in 0..24 {
-      is_best(plan.blocks[hour], hour, net.channels, plan.limit_khz)
+      plan.blocks[hour].limit_khz == right_limit(plan.history, hour, net)
+        and plan.blocks[hour].days == plan.history.usual(hour, net.history_days).days
+        and has_right_channels(plan.blocks[hour], hour, net.channels, plan.limit_khz)
     }
 }
 
@@ -53,20 +104,51 @@ pub fn Plan.new(net: Config, known: History) -> Plan {
   claim result.history == known and is_right(result, net)
 
   limit_khz = known.last.muf * net.working_percent_of_muf / 100
+  own_usual = known.usual(known.own_row(), net.history_days).muf
   blocks = List.filled_by(24, hour => {
-    choose(net.channels, hour, limit_khz, known.usual(hour, net.history_days).days)
+    usual = known.usual(hour, net.history_days)
+    hour_limit = if hour != known.own_row() and usual.muf is some(muf) {
+      min(
+        expected_muf(muf, known.last.muf, own_usual) * net.working_percent_of_muf / 100,
+        limit_khz,
+      )
+    } else {
+      limit_khz
+    }
+
+    choose(net.channels, hour, hour_limit, limit_khz, usual.days)
   })
 
   Plan { history: known, limit_khz, blocks }
 }
 
+// A storm lowers the whole day, by as much as the last MUF is below its own row's usual one.
+fn expected_muf(usual: Kilohertz, last: Kilohertz, own_usual: Kilohertz?) -> Int {
+  if own_usual is some(calm) and last < calm { usual * last / calm } else { usual }
+}
+
 // The highest channel is the best one, since the D layer absorbs it least.
-fn choose(channels: [Channel], hour: time.Hour, limit_khz: Int, days: Size) -> Block {
-  claim is_best(result, hour, channels, limit_khz)
+fn choose(
+  channels: [Channel],
+  hour: time.Hour,
+  limit_khz: Int,
+  working_khz: Int,
+  days: Size,
+) -> Block {
+  require limit_khz <= working_khz
+  claim has_right_channels(result, hour, channels, working_khz)
+  claim result.limit_khz == limit_khz and result.days == days
 
   usable = channels
-    .filter(channel => channel.is_licensed_at(hour) and channel.khz.units <= limit_khz * 10)
+    .filter(channel => channel.is_licensed_at(hour) and channel.khz.units <= working_khz * 10)
     .map(channel => channel.khz)
-  primary = usable.max() else return Block { primary: none, backup: none, limit_khz, days }
-  Block { primary, backup: usable.filter(khz => khz < primary).max(), limit_khz, days }
+  fitting = usable.filter(khz => khz.units <= limit_khz * 10)
+  primary = fitting.max() else {
+    // The hour's limit is only an estimate, so it mustn't leave the net with nothing to try.
+    lowest = usable.min()
+    return Block { primary: lowest, backup: none, limit_khz, days, is_doubtful: lowest is not none }
+  }
+
+  backup = fitting.filter(khz => khz < primary).max()
+  Block { primary, backup, limit_khz, days, is_doubtful: false }
 }

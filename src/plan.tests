@@ -35,3 +35,25 @@ test "a channel that's listed twice isn't its own backup" {
   twice = [Channel { khz: 3815 }, Channel { khz: 3815, from_hour: 6 }]
   expect plan_for(9800, twice).blocks[12].pair() == (3815, none)
 }
+
+// Returns the block for 22-23 at 09:00, when yesterday's MUF at that hour was `low`.
+fn night_block(low: Kilohertz, muf: Kilohertz, licensed: config.Channels = channels) -> Block {
+  last = Sounding { taken: Moment.epoch() + 9h, fo_e: none, fo_f2: 3000, muf }
+  known = History.new(Sounding { ..last, taken: last.taken - 11h, muf: low }).followed_by(last)
+  Plan.new(Config { channels: licensed, max_rate_khz_per_minute: 100 }, known).blocks[22]
+}
+
+test "a channel at an hour's own limit isn't doubtful, and one just above it is" {
+  expect night_block(4489, 9000)
+    == Block { primary: 3815, backup: none, limit_khz: 3815, days: 1, is_doubtful: false }
+  expect night_block(4488, 9000)
+    == Block { primary: 3815, backup: none, limit_khz: 3814, days: 1, is_doubtful: true }
+}
+
+test "a doubtful channel is the lowest that's licensed then, and is within the working limit" {
+  licensed = [Channel { khz: 7195 }, Channel { khz: 3815, to_hour: 22 }, Channel { khz: 5330.5 }]
+  expect night_block(3000, 9000, licensed).pair() == (5330.5, none)
+  expect night_block(3000, 6272, licensed).pair() == (5330.5, none)
+  expect night_block(3000, 6271, licensed)
+    == Block { primary: none, backup: none, limit_khz: 2550, days: 1, is_doubtful: false }
+}

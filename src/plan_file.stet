@@ -91,7 +91,7 @@ fn contents(made: Plan) -> Text {
     span = hours(hour, hour + 1)
     limit = "{block.limit_khz}"
     text.add(row(span, channel(block.primary), channel(block.backup), limit, "{block.days}"))
-    text.add("\n")
+    text.add(if block.is_doubtful { " doubtful\n" } else { "\n" })
   }
 
   text.add("\n{lows_heading}\n")

@@ -15,7 +15,7 @@ const basis = Sounding { taken: Moment.epoch(), fo_e: 2850, fo_f2: 6425, muf: 98
 
 // It has a low from the day before.
 const known =
-  History.new(Sounding { ..basis, taken: basis.taken - 21h + 15m, muf: 12_000 }).followed_by(basis)
+  History.new(Sounding { ..basis, taken: basis.taken - 21h + 15m, muf: 4000 }).followed_by(basis)
 
 test "the file has the sounding, the limit, a row for each hour and the lows" {
   save("plan", Plan.new(net, known))
@@ -32,19 +32,19 @@ test "the file has the sounding, the limit, a row for each hour and the lows" {
     00-01     none     none     8330    0
     01-02     none     none     8330    0
     02-03     3800     none     8330    0
-    03-04   5330.5     3800     8330    1
+    03-04     3800     none     3400    1 doubtful
     """
   expect lines[31..].join("\n") == """
     23-24   5330.5     3800     8330    0
 
     # The lowest MUF of each clock hour, in MHz
-    1969-12-31T03:00:00Z 12.000
+    1969-12-31T03:00:00Z 4.000
     1970-01-01T00:00:00Z 9.800
     """
 }
 
-test "the summary joins hours with the same channels" {
-  expect summary(Plan.new(net, known)) == "00-02 none/none, 02-03 3800/none, 03-24 5330.5/3800"
+test "the summary joins hours with the same channels, whatever their limits" {
+  expect summary(Plan.new(net, known)) == "00-02 none/none, 02-04 3800/none, 04-24 5330.5/3800"
 }
 
 // How long before the next sounding, and its MUF.
@@ -79,6 +79,7 @@ test "any plan's history and channels can be read back from its file" (
     expect Tenths.read(cells[2])?.units == made.blocks[hour].backup?.units
     expect cells[3].to_int() == made.blocks[hour].limit_khz
     expect cells[4].to_int() == made.blocks[hour].days
+    expect cells[5..].join(" ") == if made.blocks[hour].is_doubtful { "doubtful" } else { "" }
   }
 }
 
@@ -107,10 +108,10 @@ test "a file that's cut short anywhere is refused, and isn't taken for one of th
 test "lows that can't be read, or can't be right, are refused" {
   (was, now, reason) = each(
     ("# The lowest", "# The", Damaged.no_lows),
-    ("12.000", "12.0x0", :bad_low(35)),
-    ("12.000", "0", :bad_low(35)),
-    ("12.000", "12.000 MHz", :bad_low(35)),
-    (" 12.000", "", :bad_low(35)),
+    ("4.000", "4.0x0", :bad_low(35)),
+    ("4.000", "0", :bad_low(35)),
+    ("4.000", "4.000 MHz", :bad_low(35)),
+    (" 4.000", "", :bad_low(35)),
     ("31T03:00", "32T03:00", :bad_low(35)),
     ("31T03:00", "31T03:15", :bad_low(35)),
     ("1969-12-31T03", "1970-01-01T00", :bad_low(36)),

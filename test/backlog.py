@@ -20,7 +20,7 @@ days = int(sys.argv[1]) if len(sys.argv) > 1 else 30
 rng = random.Random(1)
 drop = pathlib.Path("drop")
 drop.mkdir()
-config = {"max_rate_khz_per_minute": RATE, "channels": [{"khz": khz} for khz in CHANNELS]}
+config = {"max_rate_khz_per_minute": RATE, "history_days": 0, "channels": [{"khz": khz} for khz in CHANNELS]}
 pathlib.Path("net.json").write_text(json.dumps(config))
 
 expected = {"accepted": set(), "rejected": set()}
