@@ -376,6 +376,89 @@ test "an hour where nothing fits gets a doubtful primary, if the working limit a
   })
 }
 
+test "rejections, copies, kills and an emptied archive make no difference to the plan"
+    with scenarios {
+  with_example_net(() => {
+    var process = start_watching()
+    send_an_evening_and_a()
+    stop(process)
+    undisturbed = read_file("plan.txt")
+
+    main_host().run_function(() => io.remove("plan.txt"))
+    process = start_watching()
+    expect planned() is none
+    for (when, muf, is_kept) in [
+      ("10-06T22:00:00", "5.0", true),
+      ("10-06T22:30:00", "2.9", false),
+      ("10-06T22:59:59", "4.6", true),
+      ("10-06T23:00:00", "7.0", true),
+      ("10-07T09:00:00", "9.0", true),
+      ("10-06T22:45:00", "3.0", false),
+      ("10-07T09:00:00", "9.0", true),
+    ] {
+      send(when, muf)
+      expect has(rejected, when) == not is_kept
+      process.signal(:kill)
+      expect process.wait_for_exit(1s) is not none
+      main_host().run_function(() => io.remove_tree("drop/accepted"))
+      process = start_watching()
+    }
+
+    stop(process)
+    expect read_file("plan.txt") == undisturbed
+    expect reason_for("10-06T22:30:00") is some(low) and low.starts_with("its MUF")
+    expect reason_for("10-06T22:45:00") is some(late) and late.starts_with("it's no newer")
+  })
+}
+
+test "nor does a kill or a power cut at any instant" with scenarios {
+  set_time_limit(120s)
+  with_example_net(() => {
+    first = start_watching()
+    send("10-06T22:00:00", "5.0")
+    stop(first)
+    main_host().run_function(() => {
+      io.save("drop/low.sounding", dated("10-06T22:59:59", "4.6"))
+      io.save("drop/a.sounding", dated("10-07T09:00:00", "9.0"))
+    })
+
+    _ = start_command(command)
+    (operation, cuts_power) = (each(1..=220), each(false, true))
+    (_, crashed) = sim.pause_at_file_operation(
+      operation,
+      1s,
+      () => wait(1s),
+      _ => {
+        if cuts_power { power_loss() } else { kill() }
+      },
+    )
+
+    if operation == 220 { expect crashed is none }  // So no operation was left out.
+    if crashed is none { return }
+
+    process = start_watching()
+    wait(1s)
+    stop(process)
+    expect rows()[22] == "3815 1995 3910 1"
+    expect read_file("plan.txt") is some(text)
+      and text.ends_with("in MHz\n2026-10-06T22:00:00Z 4.600\n2026-10-07T09:00:00Z 9.000\n")
+  })
+}
+
+// The program wrote this before it kept any lows, for a MUF of 5.0 at 22:00 on 2026-10-06.
+const old_form: [u8] = embed "../test/old_plan.txt"
+
+test "a plan file of the old form opens, with its sounding as the only one remembered"
+    with scenarios {
+  with_example_net(() => {
+    write_file("plan.txt", old_form)
+    process = start_watching()
+    send_a()
+    expect rows()[22] == "3815 1995 4250 1" and rows().count(row => row.ends_with(" 7650 0")) == 23
+    stop(process)
+  })
+}
+
 test "a malformed, late or postdated file is set aside, and a repeat isn't" with scenarios {
   with_machine(() => {
     process = start_watching()
