@@ -1180,8 +1180,17 @@ data Step { gap: Gap, fo_e: ELayer, fo_f2: Notch, muf: Notch, restarts_with: Cho
 type Steps = List<Step> where it.size <= 12
 
 // What a net may choose. Only 5357 kHz has hours, and it's licensed for `span` of them.
-data Choices { rate: Notch, max_muf: Notch, percent: Percent, from_hour: time.Hour, span: Span }
+data Choices {
+  rate: Notch,
+  max_muf: Notch,
+  percent: Percent,
+  from_hour: time.Hour,
+  span: Span,
+  days: Days,
+}
+
 type Percent = Int where 1 <= it <= 100
+type Days = Int where 0 <= it <= 14
 type Span = Int where 1 <= it <= 23
 
 fn Choices.khz_per_minute(self) -> Int { 50 * @rate }
@@ -1194,25 +1203,62 @@ fn start_with(net: Choices) -> HostProcess {
     "net.json",
     net_json
       .replace("5357", "5357, {hours}")
-      .replace("100,", "{net.khz_per_minute()}, {percents}, \"history_days\": 0,"),
+      .replace("100,", "{net.khz_per_minute()}, {percents}, \"history_days\": {net.days},"),
   )
   start_watching()
 }
 
-// Returns each hour's channels, as "primary backup".
-fn model_plan(net: Choices, muf_khz: Int) -> List<Text> {
+// An accepted sounding. Its minute is counted from some midnight.
+data Heard { minute: Int, muf_khz: Int }
+
+// Returns a row's lows, lowest first.
+fn model_lows(heard: [Heard], row: Int, days: Int) -> List<Int> {
+  now = heard[heard.size - 1].minute / 60
+  var lows = List<Int>()
+  for hour in now - 24 * days..now {
+    if hour.floor_mod(24) != row { continue }
+    if heard.filter(each => each.minute / 60 == hour).map(each => each.muf_khz).min() is some(low) {
+      lows.push(low)
+    }
+  }
+
+  lows.sorted()
+}
+
+fn model_usual(lows: [Int]) -> Int? {
+  if lows.size % 2 == 1 { lows[lows.size / 2] } else { lows.get(lows.size / 2 - 1) }
+}
+
+// Returns what `rows` should, from every sounding that was ever accepted.
+fn model_rows(net: Choices, heard: [Heard]) -> List<Text> {
+  last = heard[heard.size - 1]
+  own_row = last.minute / 60 % 24
+  working = last.muf_khz * net.percent / 100
   List.filled_by(24, hour => {
+    lows = model_lows(heard, hour, net.days)
+    var limit = working
+    if hour != own_row and model_usual(lows) is some(usual) {
+      var expected = usual
+      if model_usual(model_lows(heard, own_row, net.days)) is some(own) and last.muf_khz < own {
+        expected = expected * last.muf_khz / own
+      }
+
+      limit = min(expected * net.percent / 100, working)
+    }
+
     licensed: List<Int> = if (hour + 24 - net.from_hour) % 24 < net.span {
       [7195, 5357, 3815]
     } else {
       [7195, 3815]
     }
 
-    usable = licensed.filter(khz => khz * 100 <= muf_khz * net.percent).map(khz => "{khz}")
-    (usable + ["none", "none"])[..2].join(" ")
+    usable = licensed.filter(khz => khz <= limit).map(khz => "{khz}")
+    if usable.is_empty() and 3815 <= working { return "3815 none {limit} {lows.size} doubtful" }
+    "{(usable + ["none", "none"])[..2].join(" ")} {limit} {lows.size}"
   })
 }
 
+// Returns each hour's channels, as "primary backup".
 fn planned_hours() -> List<Text> { rows().map(row => row.words().list()[..2].join(" ")) }
 
 // Returns each hour's row, without its first column or its padding.
@@ -1228,7 +1274,7 @@ test "it matches a simple model, for any config and with or without restarts" (
   set_time_limit(120s)
   with_machine(() => {
     var net = first_net, process = start_with(first_net)
-    var minute = 0, last: (Int, Step)? = none
+    var minute = 0, last: (Int, Step)? = none, heard = List<Heard>()
     for index, step in steps {
       if step.restarts_with is some(next_net) {
         stop(process)
@@ -1262,12 +1308,68 @@ test "it matches a simple model, for any config and with or without restarts" (
         }
       }
 
-      if is_kept { last = (minute, step) }
-      expect has(accepted, "{index}") == is_kept and has(rejected, "{index}") == not is_kept
+      if is_kept {
+        last = (minute, step)
+        heard.push(Heard { minute, muf_khz: 2000 * step.muf })
+      }
 
-      match last {
-        none => expect planned() is none
-        some((_, basis)) => expect planned_hours() == model_plan(net, 2000 * basis.muf)
+      expect has(accepted, "{index}") == is_kept and has(rejected, "{index}") == not is_kept
+      if heard.is_empty() {
+        expect planned() is none
+      } else {
+        expect rows() == model_rows(net, heard)
+      }
+    }
+
+    stop(process)
+  })
+}
+
+// The gaps are near whole days, so that a row often has several lows, some of them too old to
+// count.
+table Pause     | minutes: Int {
+  short         | 20
+  hour          | 60
+  nearly_a_day  | 23 * 60
+  day           | 24 * 60
+  six_days      | 6 * 24 * 60
+  thirteen_days | 13 * 24 * 60
+}
+
+// With a foF2 of 3 MHz, some of these are out of any net's bounds.
+type Muf = Int where 2500 <= it <= 13_000
+data Visit { pause: Pause, muf_khz: Muf, is_sent_twice: Bool, killed_for: Choices? }
+type Visits = List<Visit> where it.size <= 16
+
+test "it matches the model over weeks, with rejections, copies, kills and new configs" (
+  first_net: Choices,
+  visits: Visits,
+) with scenarios {
+  set_time_limit(120s)
+  with_machine(() => {
+    midnight = time.parse("2026-01-01T00:00:00Z") else panic("that's a time")
+    var net = first_net, process = start_with(first_net), minute = 0, heard = List<Heard>()
+    for index, visit in visits {
+      minute += visit.pause.minutes
+      mhz = "{visit.muf_khz / 1000}.{(visit.muf_khz % 1000).zero_pad(3)}"
+      text = "time {midnight + 1m * minute}\nfoE none\nfoF2 3.0\nMUF {mhz}\n"
+      deliver("{index}", text)
+      if 3000 <= visit.muf_khz <= 30 * net.max_muf_percent() {
+        heard.push(Heard { minute, muf_khz: visit.muf_khz })
+      }
+
+      if visit.is_sent_twice { deliver("{index} again", text) }
+      if visit.killed_for is some(next_net) {
+        process.signal(:kill)
+        expect process.wait_for_exit(1s) is not none
+        net = next_net
+        process = start_with(net)
+      }
+
+      if heard.is_empty() {
+        expect planned() is none
+      } else {
+        expect rows() == model_rows(net, heard)
       }
     }
 

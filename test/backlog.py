@@ -9,6 +9,7 @@ import math
 import os
 import pathlib
 import random
+import statistics
 import subprocess
 import sys
 import time
@@ -20,13 +21,14 @@ days = int(sys.argv[1]) if len(sys.argv) > 1 else 30
 rng = random.Random(1)
 drop = pathlib.Path("drop")
 drop.mkdir()
-config = {"max_rate_khz_per_minute": RATE, "history_days": 0, "channels": [{"khz": khz} for khz in CHANNELS]}
+config = {"max_rate_khz_per_minute": RATE, "history_days": 14, "channels": [{"khz": khz} for khz in CHANNELS]}
 pathlib.Path("net.json").write_text(json.dumps(config))
 
 expected = {"accepted": set(), "rejected": set()}
 last = None
+lows = {}
 for minute in range(0, days * 24 * 60, 15):
-    daylight = math.sin(minute / 1440 * 2 * math.pi)
+    daylight = math.cos(minute / 1440 * 2 * math.pi)  # It ends by day, so the night's limits are lower.
     fo_e = round(2000 + 1400 * daylight) if daylight > -0.5 else None
     fo_f2 = round(5500 + 2500 * daylight) + rng.randint(-400, 400)
     if minute > 0 and rng.random() < 0.05:
@@ -50,6 +52,7 @@ for minute in range(0, days * 24 * 60, 15):
     else:
         expected["accepted"].add(name)
         last = (minute, fo_e, fo_f2, muf)
+        lows[minute // 60] = min(muf, lows.get(minute // 60, muf))
 
 began = time.monotonic()
 with open("log", "w") as log:
@@ -68,7 +71,21 @@ for verdict, names in expected.items():
     assert {path.name for path in drop.glob(f"{verdict}/*/*.sounding")} == names, verdict
 assert {path.stem for path in drop.glob("rejected/*/*.reason")} == expected["rejected"]
 
-usable = [str(khz) for khz in reversed(CHANNELS) if khz * 100 <= last[3] * 85]
-rows = [line.split()[1:3] for line in pathlib.Path("plan.txt").read_text().splitlines()[8:32]]
-assert rows == [usable[:2]] * 24, rows
+now, muf = last[0] // 60, last[3]
+working = muf * 85 // 100
+counted = [[lows[h] for h in range(now - 336, now) if h in lows and h % 24 == row] for row in range(24)]
+usual = [statistics.median_low(row_lows) if row_lows else None for row_lows in counted]
+own = usual[now % 24]
+
+lines = pathlib.Path("plan.txt").read_text().splitlines()
+for row, line in enumerate(lines[8:32]):
+    limit = working
+    if row != now % 24 and usual[row]:
+        expects = usual[row] * muf // own if own and muf < own else usual[row]
+        limit = min(expects * 85 // 100, working)
+    usable = [str(khz) for khz in reversed(CHANNELS) if khz <= limit] + ["none"]
+    assert line.split()[1:] == [*usable[:2], str(limit), str(len(counted[row]))], line
+
+kept = [f"{low / 1000:.3f}" for hour, low in lows.items() if hour >= now - 336]
+assert [line.split()[1] for line in lines[34:]] == kept
 print({verdict: len(names) for verdict, names in expected.items()}, f"{time.monotonic() - began:.1f} s")
