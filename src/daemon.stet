@@ -47,6 +47,13 @@ pub fn run(net: Config, folder: DropFolder, take lock: PlanLock) {
       }
   }
 
+  // It's the planner's own plan, so it has all that the planner remembers.
+  claim before plan_file.save(_, made) {
+    if Planner.consider called {
+      last Planner.consider(left, _, _) returned _ and left.history() == made.history
+    }
+  }
+
   claim before plan_file.save_placeholder(_) {
     last plan_file.load(plan_path) returned none and Planner.consider never called
   }

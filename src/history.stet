@@ -51,7 +51,11 @@ pub fn History.restore(last: Sounding, take lows: Map<ClockHour, Kilohertz>) -> 
 pub fn History.hour(self) -> ClockHour { clock_hour(@last.taken) }
 
 // The row of the plan that the last sounding is in.
-pub fn History.own_row(self) -> time.Hour { @hour().floor_mod(24) }
+pub fn History.own_row(self) -> time.Hour {
+  claim result == @last.taken.micros().floor_mod(86_400_000_000) / 3_600_000_000
+
+  @hour().floor_mod(24)
+}
 
 // Returns the history once `next` has been accepted too.
 pub fn History.followed_by(self, next: Sounding) -> History {
@@ -77,8 +81,26 @@ pub fn History.followed_by(self, next: Sounding) -> History {
   History { last: next, lows }
 }
 
-// Goes by the `days` × 24 clock hours just before the last sounding's.
+// Whether this clock hour is in the row, and among the `days` × 24 just before the last sounding's.
+spec fn is_behind(known: History, hour: ClockHour, row: time.Hour, days: Days) -> Bool {
+  1 <= known.hour() - hour <= days * 24 and (hour - row).floor_mod(24) == 0
+}
+
+spec fn lows_behind(known: History, row: time.Hour, days: Days) -> [Kilohertz] {
+  known.lows.filter_map((hour, low) => if is_behind(known, hour, row, days) { low } else { none })
+}
+
+// Fewer than half are below it, and at least half are no higher.
+spec fn is_lower_median(muf: Kilohertz, mufs: [Kilohertz]) -> Bool {
+  2 * mufs.count(each => each < muf) < mufs.size <= 2 * mufs.count(each => each <= muf)
+}
+
 pub fn History.usual(self, row: time.Hour, days: Days) -> Usual {
+  spec behind = lows_behind(self, row, days)
+  claim result.days == behind.size
+  claim if result.muf is some(muf) { is_lower_median(muf, behind) } else { behind.size == 0 }
+  claim if days == 0 { result.muf is none }
+
   now = @hour()
   lows = @lows.filter_map((hour, low) => {
     if hour.floor_mod(24) == row and now - days * 24 <= hour < now { low } else { none }
@@ -89,5 +111,7 @@ pub fn History.usual(self, row: time.Hour, days: Days) -> Usual {
 
 // Of an even number, it's the lower middle one.
 fn median(mufs: [Kilohertz]) -> Kilohertz? {
+  claim if result is some(muf) { is_lower_median(muf, mufs) } else { mufs.size == 0 }
+
   if mufs.is_empty() { none } else { mufs.sorted()[(mufs.size - 1) / 2] }
 }

@@ -34,6 +34,12 @@ pub fn Planner.consider(edit self, next: Sounding, now: Moment) -> Verdict {
     identical(self, old self)
   }
 
+  // An accepted sounding is added to what's remembered, and nothing else is.
+  claim if result is :accepted {
+    @history()
+      == if old @history() is some(known) { known.followed_by(next) } else { History.new(next) }
+  }
+
   // Whatever its MUF says, a new sounding can't put the working limit far above what the F2 layer
   // could reflect, or cost the net a channel that's within its share of foF2.
   claim if result is :accepted {
@@ -72,5 +78,21 @@ pub proof fn does_no_harm(planner: Planner, hour: Int) {
           and khz.units <= made.limit_khz * 10 <= made.history.last.muf * 10
       }
     } and (block.backup is none or block.backup != block.primary)
+  }
+
+  // History can only lower an hour's limit, and a channel above that is never given without a mark.
+  claim if planner.current is some(made) {
+    block = made.blocks[hour]
+    block.limit_khz <= made.limit_khz
+      and (if block.backup is some(khz) { khz.units <= block.limit_khz * 10 })
+      and block.is_doubtful == (block.primary is some(top) and top.units > block.limit_khz * 10)
+  }
+}
+
+// No past sounding, however low, can leave the net without a channel to try.
+pub proof fn history_costs_no_primary(net: Config, known: History, hour: Int) {
+  require 0 <= hour < 24
+  claim if Plan.new(Config { ..net, history_days: 0 }, known).blocks[hour].primary is not none {
+    Plan.new(net, known).blocks[hour].primary is not none
   }
 }
