@@ -30,12 +30,11 @@ None.
 ## Other rules
 - The working limit is rounded down to a kilohertz, and a rate is rounded up. At 100 kHz a minute,
   1,500 kHz in 15 minutes is accepted and 1,501 kHz isn't.
-- A row's limit comes from the median of its lows in the last `history_days` days, lowered in a storm.
-  The last accepted sounding's own row has the working limit, and so does a row with no lows.
 - The plan file keeps the lows of the last accepted sounding's hour and of the 336 hours before it,
   whatever `history_days` is. A plan file from before they were kept has only its own sounding's MUF.
 - The remembered part can't be read if it's missing or cut short, has a line that isn't a low, is out
-  of order, or doesn't fit the file's sounding. A MUF that was edited into another goes unnoticed.
+  of order, or doesn't fit the file's sounding. A line that was deleted from the middle, or a MUF
+  that was changed to another, goes unnoticed.
 - The log joins neighboring hours that have the same channels, whatever their limits, and doesn't say
   which are doubtful. Its `limit_khz` is the working limit.
 - A plan stays until it's replaced. Nothing warns of a sounder that has fallen silent.

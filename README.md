@@ -1,8 +1,8 @@
 # Sounder Drop Folder Replanner
 
 Watches the folder where an ionosonde writes scaled soundings, and makes a fresh frequency plan for a
-radio net from each one. For every hour it picks the highest licensed channel that isn't above the
-working limit, and the next highest as a backup. A sounding whose foE or foF2 has moved faster than
+radio net from each one. For every hour it picks the highest licensed channel that isn't above that
+hour's limit, and the next highest as a backup. A sounding whose foE or foF2 has moved faster than
 the net allows, or whose MUF is impossible, is set aside with a reason, and changes nothing. It runs
 on Linux.
 
@@ -33,6 +33,7 @@ It's read at the start, and the saved plan is then made again, so restart after 
       "max_rate_khz_per_minute": 100,
       "working_percent_of_muf": 85,
       "max_muf_percent_of_fof2": 500,
+      "history_days": 7,
       "channels": [{"khz": 5330.5}, {"khz": 7195, "from_hour": 6, "to_hour": 18}]
     }
 
@@ -41,7 +42,36 @@ day unless it has hours, which are UTC and may run past midnight.
 
 A sounding is rejected if its MUF is below its own foF2, or above `max_muf_percent_of_fof2` percent of
 it. That's a whole number from 100 to 1000, and 500 by default. A wrong MUF inside those bounds goes
-unnoticed, and sets the working limit.
+unnoticed, sets the working limit, and is remembered.
+
+`history_days` is how many days of soundings each hour's limit goes by. It's a whole number from 0 to
+14, and 7 by default. At 0, every hour has the working limit.
+
+## The plan
+
+    # The channels, in kHz, for a working limit of 7650 kHz
+    UTC    primary   backup    limit days
+    07-08     3815     none     3400    1 doubtful
+    09-10     7195   5330.5     7650    0
+    22-23     3815     1995     3910    1
+
+There's a row for each hour of the UTC day. Only the last accepted sounding's own hour was measured.
+**Later hours are estimates,** from the same hour on the last days, and the real MUF may be lower.
+
+- `primary` and `backup` are the two highest channels that are licensed then and within `limit`.
+- `limit` is the hour's own limit, in kHz. It's never above the working limit.
+- `days` is the number of lows behind the hour's usual MUF.
+- `doubtful` means that no channel is within `limit`. The primary is then the lowest one that's
+  licensed, and there's no backup. If even that is above the working limit, the row has no channel.
+
+A clock hour's *low* is the lowest MUF accepted in it, by the times inside the soundings. A row's
+*usual MUF* is the median of its lows in the `history_days` × 24 clock hours just before the last
+accepted sounding's, or the lower middle one of an even number.
+
+The last accepted sounding's own row has the working limit, and so does a row with no lows. Any other
+expects its usual MUF, and its limit is the working percentage of that, or the working limit if that's
+lower. A storm lowers the whole day: if the last MUF is below its own row's usual MUF, what each row
+expects is lowered in the same proportion. Each step rounds down to a kilohertz.
 
 ## A sounding
 It's a file in the drop folder whose name ends in `.sounding`. The frequencies are in MHz, from 0.001
@@ -71,9 +101,11 @@ under another name, and then rename it to a name that's new.
 A sounding that comes after a newer one was accepted is rejected, so stop the program while you copy
 in a backlog.
 
-The plan file begins with the last accepted sounding, and is all that the program remembers. The very
-first sounding has nothing to be compared with, and is trusted if its MUF is in bounds. If a wrong one
-got in, stop the program, remove the plan file and start it again.
+The plan file begins with the last accepted sounding, ends with the lows that 14 days need, and is all
+that the program remembers. Emptying `accepted/` forgets nothing. If the lows can't be read, the
+program says so, exits with 1 and leaves the file alone. The very first sounding has nothing to be
+compared with, and is trusted if its MUF is in bounds. If a wrong one got in, stop the program, remove
+the plan file and start it again, which forgets everything.
 
 Only one replanner can have a plan file. A second exits with 1, even if it names the plan by another
 path or a symbolic link. The lock is on an empty file beside the plan, `.replanner-lock.NAME`. It ends
@@ -81,10 +113,15 @@ with the program, even after a kill, so leave that file where it is.
 
 ## What's proved
 - Every plan that's handed over to be saved has only channels that the config licenses for their
-  hour, and none above the config's percentage of its sounding's MUF. Each hour has the best two, as
-  far as there are any.
-- That sounding is the one that has just been accepted or, at the start, the one that was read from
+  hour, and no channel or limit above the config's percentage of its sounding's MUF. Each hour has the
+  limit and the days that "The plan" gives it, and the best two channels within that limit, as far as
+  there are any. Failing that, it has its lowest channel if that's within the working limit, and is
+  doubtful just then.
+- An hour that would have a primary with `history_days` at 0 has one at any setting.
+- A plan's sounding is the one that has just been accepted or, at the start, the one that was read from
   the plan file. Every accepted sounding gets its plan saved, unless the program fails first.
+- The plan's lows are those that were read from the plan file, with each accepted MUF since then taken
+  in, less those that 14 days no longer need. A rejected sounding or a copy changes none of them.
 - A sounding is accepted exactly when its MUF is within the config's bounds, it's at most five minutes
   ahead of the clock and, unless it's the first, it's newer than the last accepted one and has its
   foF2 within the config's rate, and its foE too if both have one. A value that equals a limit is
@@ -105,17 +142,18 @@ with the program, even after a kill, so leave that file where it is.
 The proofs are about one run. They begin at the config and the soundings as they were parsed, and end
 at the calls that save and move files.
 
-Checked as it runs: the ranges in the config and in each sounding, that the plan's lock file is still
-in place before each save, and that a file hasn't changed since it was listed, both before it's
-renamed and before it's filed.
+Checked as it runs: the ranges in the config and in each sounding, that the plan is inside the plan
+folder, that each write is in a place that package.stet lists, that the plan's lock file is still in
+place before each save, and that a file hasn't changed since it was listed, both before it's renamed
+and before it's filed.
 
 Only tested: reading soundings and the config, the text of the plan file and reading it back after a
-restart, where a move puts a file, that every waiting file is found and gets its turn, that the
-oldest comes first, telling that a file is half-written or open, how long to wait for a half-written
-one, the reasons, and what the log says. So are the rules that no sounding is lost, and that the
-lock keeps a second replanner out. Simulations try disk errors, and put a kill, a power cut, a
-signal, a withdrawal, an added line, new soundings, a reused name or a second replanner before each
-file operation. The scripts in test/ run the built program, and race it with a sounder that uses one
-name and with one that sends in bursts.
+restart, where a move puts a file, that every waiting file is found and gets its turn, that the oldest
+comes first, telling that a file is half-written or open, how long to wait for a half-written one, the
+reasons, and what the log says. So are the rules that no sounding is lost, that restarts and kills
+make no difference to a plan, and that the lock keeps a second replanner out. Simulations try disk
+errors, and put a kill, a power cut, a signal, a withdrawal, an added line, new soundings, a reused
+name or a second replanner before each file operation. The scripts in test/ run the built program, and
+race it with a sounder that uses one name and with one that sends in bursts.
 
 NOTES.md has the open questions about the spec, and the smaller rules.
