@@ -1,13 +1,18 @@
 # Notes
 
 ## Open questions about the spec
-None.
+- Should a check-in stay on its channel when that's above the working limit? The ticket for schedules
+  keeps it there when it's above the row's limit, which is an estimate. But SPEC.md allows no channel
+  above the working limit, which is measured, and the ticket doesn't name that rule. So rule 2 wins,
+  and the hour is planned as if it weren't scheduled. With 5330.5 kHz scheduled for 19 to 21 in
+  example/net.json, a MUF of 5.0 makes those rows 3815/1995, with no word to say that a check-in moved.
 
 ## Rules that must always hold
 1. Every channel in a plan is on the licensed list.
 2. No row's limit or channel is above the working limit of the last accepted sounding.
-3. Each hour gets the best licensed channel within its row's limit, and the next best as its backup.
-   If there's none, it gets its lowest licensed channel, marked `doubtful`, where rule 2 allows.
+3. Unless rule 17 applies, each hour gets the best licensed channel within its row's limit, and the
+   next best as its backup. If there's none, it gets its lowest licensed channel, marked `doubtful`,
+   where rule 2 allows.
 4. A sounding whose foE or foF2 has moved faster than the allowed rate is rejected. A change that
    exactly equals the limit is accepted. A missing foE never lets a foF2 that moved too fast through.
 5. A rejected sounding changes nothing, and never becomes the one that later soundings are compared
@@ -26,6 +31,12 @@ None.
     and kills make no difference to it.
 15. A plan file whose remembered part can't be read is left alone.
 16. The program writes only in the plan folder, to the plan and in the drop folder.
+17. A scheduled channel is the primary in its hours, marked `scheduled`, where rule 2 allows. It's also
+    `doubtful` if it's above the row's limit. The backup is the highest other licensed channel within
+    the row's limit.
+18. No hour is scheduled on two frequencies. A config that does so is refused.
+19. A schedule makes no difference to a row outside its hours.
+20. A row's backup is never its primary, however often that frequency is listed.
 
 ## Other rules
 - The working limit is rounded down to a kilohertz, and a rate is rounded up. At 100 kHz a minute,
@@ -36,7 +47,7 @@ None.
   of order, or doesn't fit the file's sounding. A line that was deleted from the middle, or a MUF
   that was changed to another, goes unnoticed.
 - The log joins neighboring hours that have the same channels, whatever their limits, and doesn't say
-  which are doubtful. Its `limit_khz` is the working limit.
+  which are scheduled or doubtful. Its `limit_khz` is the working limit.
 - A plan stays until it's replaced. Nothing warns of a sounder that has fallen silent.
 - Rule 7 can't cover a sounding that's overwritten before it's taken. Nor can rules 7 and 8 cover a
   sounder that keeps a file open, and rewrites it after it's filed.
@@ -49,7 +60,7 @@ None.
 - The bounds on the MUF are for new soundings. Those in the plan file stay, whatever they are.
 - `999.90` and `999.900` mean no foE too, and `None` is malformed. The log has no `foE_khz` for a
   sounding with no foE.
-- An hour with no usable channel, or only one, says `none`. A channel is never its own backup.
+- An hour with no usable channel, or only one, says `none`.
 - Until a sounding is accepted, the plan file has one line that says so.
 - An exact copy of the last accepted sounding goes to `accepted/`, and changes nothing.
 - A file that's incomplete or unreadable is set aside once it has been unchanged for a minute, unless
