@@ -459,6 +459,117 @@ test "a plan file of the old form opens, with its sounding as the only one remem
   })
 }
 
+// A config's entry that schedules a channel.
+fn check_in(khz: Str, from_hour: Int, to_hour: Int) -> Text {
+  "\{\"khz\": {khz}, \"from_hour\": {from_hour}, \"to_hour\": {to_hour}, \"scheduled\": true}"
+}
+
+// Writes the example's config with more entries after its own channels.
+fn add_channels(entries: [Text]) {
+  write_file("net.json", example_net.utf8_lossy().replace("]", ", {entries.join(", ")}]"))
+}
+
+fn restart_adding(process: HostProcess, entry: Text) -> HostProcess {
+  stop(process)
+  add_channels([entry])
+  start_watching()
+}
+
+test "a scheduled hour keeps its channel, even if a higher one fits" with scenarios {
+  with_example_net(() => {
+    add_channels([check_in("3815", 19, 21)])
+    process = start_watching()
+    send_a()
+    expect rows()[19..21].all(row => row == "3815 5330.5 7650 0 scheduled")
+    expect rows()[18] == "5330.5 3815 7650 0" and rows()[21] == "5330.5 3815 7650 0"
+    expect process.stderr().lines().last()
+      == `info: replanned channels="00-06 5330.5/3815, 06-18 7195/5330.5, 18-19 5330.5/3815, 19-21 3815/5330.5, 21-24 5330.5/3815" limit_khz=7650`
+    stop(process)
+  })
+}
+
+test "an estimate from earlier days doesn't move a check-in" with scenarios {
+  with_example_net(() => {
+    first = start_watching()
+    send("10-06T22:00:00", "5.0")
+    send_a()
+
+    second = restart_adding(first, check_in("5330.5", 22, 1))
+    expect rows()[22] == "5330.5 3815 4250 1 scheduled doubtful"
+    expect rows()[23] == "5330.5 3815 7650 0 scheduled"
+    expect rows()[0] == "5330.5 3815 7650 0 scheduled"
+    expect rows()[1] == "5330.5 3815 7650 0"
+    stop(second)
+  })
+}
+
+test "a schedule replaces a doubtful primary, and leaves no trace once it's off" with scenarios {
+  with_example_net(() => {
+    var process = start_watching()
+    send("10-06T07:00:00", "4.0")
+    send_a()
+    expect rows()[7] == "3815 none 3400 1 doubtful"
+    at_first = read_file("plan.txt")
+
+    process = restart_adding(process, check_in("5330.5", 7, 8))
+    expect rows()[7] == "5330.5 none 3400 1 scheduled doubtful"
+    process = restart_adding(process, check_in("5330.5", 7, 8).replace("true", "false"))
+    expect read_file("plan.txt") == at_first
+    stop(process)
+  })
+}
+
+test "a scheduled entry licenses its channel for its own hours" with scenarios {
+  with_example_net(() => {
+    add_channels([check_in("4450", 9, 10)])
+    process = start_watching()
+    send_a()
+    expect rows()[9] == "4450 7195 7650 0 scheduled" and rows()[10] == "7195 5330.5 7650 0"
+    stop(process)
+  })
+}
+
+test "a check-in moves while its channel is above the working limit" with scenarios {
+  with_example_net(() => {
+    add_channels([check_in("5330.5", 19, 21)])
+    process = start_watching()
+    send_a()
+    expect rows()[19] == "5330.5 3815 7650 0 scheduled"
+    send("10-07T09:15:00", "5.0")
+    expect rows()[19] == "3815 1995 4250 0"
+    send("10-07T09:30:00", "9.0")
+    expect rows()[19] == "5330.5 3815 7650 0 scheduled"
+    stop(process)
+  })
+}
+
+test "scheduled entries may share an hour only if they have one frequency" with scenarios {
+  with_example_net(() => {
+    night = check_in("3815", 23, 2)
+    add_channels([night, check_in("5330.5", 1, 3)])
+    refusal = run_command(command)
+    expect refusal.exit_code == 2 and read_file("plan.txt") is none
+    expect refusal.stderr.contains("scheduled entries that share an hour on different frequencies")
+
+    add_channels([night, check_in("5330.5", 2, 3)])
+    stop(start_watching())
+
+    add_channels([night, check_in("3815", 1, 3)])
+    process = start_watching()
+    send_a()
+    expect rows()[1] == "3815 5330.5 7650 0 scheduled"
+    stop(process)
+  })
+}
+
+test "it doesn't start if `scheduled` isn't true or false" with scenarios {
+  with_example_net(() => {
+    add_channels([check_in("3815", 19, 21).replace("true", each(`"yes"`, "null"))])
+    refusal = run_command(command)
+    expect refusal.exit_code == 2 and refusal.stderr.contains("scheduled")
+  })
+}
+
 test "a malformed, late or postdated file is set aside, and a repeat isn't" with scenarios {
   with_machine(() => {
     process = start_watching()

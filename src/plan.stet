@@ -1,6 +1,6 @@
 // The frequency plan that follows from the accepted soundings.
 import time
-import ./config { Channel, Config, Frequency }
+import ./config { Channel, Channels, Config, Frequency }
 import ./history { History }
 import ./sounding { Kilohertz }
 
@@ -9,8 +9,9 @@ pub data Block {
   primary: Frequency?,
   backup: Frequency?,
   limit_khz: Int,
-  days: Size,         // the number of lows behind the hour's usual MUF
-  is_doubtful: Bool,  // whether the primary is above the hour's limit
+  days: Size,                  // the number of lows behind the hour's usual MUF
+  is_doubtful: Bool,           // whether the primary is above the hour's limit
+  is_scheduled: Bool = false,  // whether the primary is the one that the net has published
 }
 
 // `blocks` has one for each hour of the UTC day, from midnight. `limit_khz` is the working limit.
@@ -61,16 +62,36 @@ pub spec fn is_last_resort(
     }
 }
 
+// The block has the published frequency, and the highest other one within its limit, if any.
+pub spec fn keeps_schedule(block: Block, hour: time.Hour, channels: [Channel]) -> Bool {
+  block.is_doubtful == (block.primary is some(primary) and primary.units > block.limit_khz * 10)
+    and (if block.backup is some(backup) {
+      is_usable(backup, hour, channels, block.limit_khz) and block.primary != backup
+    })
+    and every channel in channels {
+      (if channel.is_scheduled_at(hour) { block.primary == channel.khz })
+        and if channel.khz.units <= block.limit_khz * 10 and channel.is_licensed_at(hour) {
+          block.primary == channel.khz or (block.backup is some(best) and channel.khz <= best)
+        }
+    }
+}
+
 pub spec fn has_right_channels(
   block: Block,
   hour: time.Hour,
   channels: [Channel],
   working_khz: Int,
 ) -> Bool {
-  if channels.any(each => each.khz.units <= block.limit_khz * 10 and each.is_licensed_at(hour)) {
-    is_best(block, hour, channels, block.limit_khz) and not block.is_doubtful
+  if channels.any(each => each.khz.units <= working_khz * 10 and each.is_scheduled_at(hour)) {
+    keeps_schedule(block, hour, channels) and block.is_scheduled
+  } else if channels.any(
+    each => each.khz.units <= block.limit_khz * 10 and each.is_licensed_at(hour)
+  ) {
+    is_best(block, hour, channels, block.limit_khz)
+      and not block.is_doubtful
+      and not block.is_scheduled
   } else {
-    is_last_resort(block, hour, channels, working_khz)
+    is_last_resort(block, hour, channels, working_khz) and not block.is_scheduled
   }
 }
 
@@ -129,7 +150,7 @@ fn expected_muf(usual: Kilohertz, last: Kilohertz, own_usual: Kilohertz?) -> Int
 
 // The highest channel is the best one, since the D layer absorbs it least.
 fn choose(
-  channels: [Channel],
+  channels: Channels,
   hour: time.Hour,
   limit_khz: Int,
   working_khz: Int,
@@ -143,6 +164,20 @@ fn choose(
     .filter(channel => channel.is_licensed_at(hour) and channel.khz.units <= working_khz * 10)
     .map(channel => channel.khz)
   fitting = usable.filter(khz => khz.units <= limit_khz * 10)
+
+  // An estimate doesn't move a check-in, but the working limit does, since that was measured.
+  if config.scheduled_at(channels, hour) is some(published)
+      and published.units <= working_khz * 10 {
+    return Block {
+      primary: published,
+      backup: fitting.filter(khz => khz != published).max(),
+      limit_khz,
+      days,
+      is_doubtful: published.units > limit_khz * 10,
+      is_scheduled: true,
+    }
+  }
+
   primary = fitting.max() else {
     // The hour's limit is only an estimate, so it mustn't leave the net with nothing to try.
     lowest = usable.min()

@@ -57,3 +57,28 @@ test "a doubtful channel is the lowest that's licensed then, and is within the w
   expect night_block(3000, 6271, licensed)
     == Block { primary: none, backup: none, limit_khz: 2550, days: 1, is_doubtful: false }
 }
+
+fn scheduling(khz: Frequency) -> List<Channel> {
+  channels + [Channel { khz, from_hour: 22, to_hour: 23, scheduled: true }]
+}
+
+test "a scheduled channel at an hour's own limit isn't doubtful, and one just above it is" {
+  at_limit = night_block(4489, 9000, scheduling(3815))
+  expect at_limit.pair() == (3815, none) and at_limit.is_scheduled and not at_limit.is_doubtful
+  above = night_block(4488, 9000, scheduling(3815))
+  expect above.pair() == (3815, none) and above.is_scheduled and above.is_doubtful
+}
+
+test "a scheduled channel at the working limit is kept, and one just above it gives way" {
+  expect night_block(20_000, 12_000, scheduling(10_200)).is_scheduled
+  expect night_block(20_000, 12_000, scheduling(10_200.1)) == night_block(20_000, 12_000)
+
+  // The hour is then like any other, whether something fits, is doubtful or is out of reach.
+  (low, muf) = each((9000, 6271), (3000, 6271), (3000, 4000))
+  expect night_block(low, muf, scheduling(5330.5)) == night_block(low, muf)
+}
+
+test "a scheduled channel isn't its own backup, however often it's listed" {
+  thrice = scheduling(5330.5) + [Channel { khz: 5330.5, from_hour: 20, scheduled: true }]
+  expect plan_for(9000, thrice).blocks[22].pair() == (5330.5, 3815)
+}

@@ -91,6 +91,7 @@ fn contents(made: Plan) -> Text {
     span = hours(hour, hour + 1)
     limit = "{block.limit_khz}"
     text.add(row(span, channel(block.primary), channel(block.backup), limit, "{block.days}"))
+    if block.is_scheduled { text.add(" scheduled") }
     text.add(if block.is_doubtful { " doubtful\n" } else { "\n" })
   }
 

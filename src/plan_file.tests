@@ -79,7 +79,13 @@ test "any plan's history and channels can be read back from its file" (
     expect Tenths.read(cells[2])?.units == made.blocks[hour].backup?.units
     expect cells[3].to_int() == made.blocks[hour].limit_khz
     expect cells[4].to_int() == made.blocks[hour].days
-    expect cells[5..].join(" ") == if made.blocks[hour].is_doubtful { "doubtful" } else { "" }
+    expect cells[5..].join(" ")
+      == match (made.blocks[hour].is_scheduled, made.blocks[hour].is_doubtful) {
+        (true, true) => "scheduled doubtful"
+        (true, false) => "scheduled"
+        (false, true) => "doubtful"
+        (false, false) => ""
+      }
   }
 }
 
