@@ -1290,7 +1290,7 @@ type Gap = Int where 0 <= it <= 2
 data Step { gap: Gap, fo_e: ELayer, fo_f2: Notch, muf: Notch, restarts_with: Choices? }
 type Steps = List<Step> where it.size <= 12
 
-// What a net may choose. Only 5357 kHz has hours, and it's licensed for `span` of them.
+// What a net may choose. Of its licences only 5357 kHz has hours, and it has `span` of them.
 data Choices {
   rate: Notch,
   max_muf: Notch,
@@ -1298,6 +1298,17 @@ data Choices {
   from_hour: time.Hour,
   span: Span,
   days: Days,
+  schedule: Schedule?,
+}
+
+data Schedule { channel: Published, from_hour: time.Hour, span: Span }
+
+table Published    | khz: Int {
+  lowest           | 3815
+  middle           | 5357
+  highest          | 7195
+  unlisted_below   | 1995
+  unlisted_between | 4450
 }
 
 type Percent = Int where 1 <= it <= 100
@@ -1310,10 +1321,16 @@ fn Choices.max_muf_percent(self) -> Int { 150 * @max_muf }
 fn start_with(net: Choices) -> HostProcess {
   hours = "\"from_hour\": {net.from_hour}, \"to_hour\": {(net.from_hour + net.span) % 24}"
   percents = "\"working_percent_of_muf\": {net.percent}, \"max_muf_percent_of_fof2\": {net.max_muf_percent()}"
+  scheduled = match net.schedule {
+    some(its) => "{check_in("{its.channel.khz}", its.from_hour, (its.from_hour + its.span) % 24)}, "
+    none => ""
+  }
+
   write_file(
     "net.json",
     net_json
       .replace("5357", "5357, {hours}")
+      .replace("[", "[{scheduled}")
       .replace("100,", "{net.khz_per_minute()}, {percents}, \"history_days\": {net.days},"),
   )
   start_watching()
@@ -1364,6 +1381,14 @@ fn model_rows(net: Choices, heard: [Heard]) -> List<Text> {
     }
 
     usable = licensed.filter(khz => khz <= limit).map(khz => "{khz}")
+    if net.schedule is some(its)
+        and (hour + 24 - its.from_hour) % 24 < its.span
+        and its.channel.khz <= working {
+      backup = usable.first_where(khz => khz != "{its.channel.khz}") else "none"
+      words = if its.channel.khz > limit { "scheduled doubtful" } else { "scheduled" }
+      return "{its.channel.khz} {backup} {limit} {lows.size} {words}"
+    }
+
     if usable.is_empty() and 3815 <= working { return "3815 none {limit} {lows.size} doubtful" }
     "{(usable + ["none", "none"])[..2].join(" ")} {limit} {lows.size}"
   })

@@ -16,12 +16,16 @@ import time
 
 RATE = 60
 CHANNELS = [1995, 3815, 3965, 5357, 7195, 7268, 10200, 14265]
+SCHEDULE = {1: 3815, 5: 4450, 11: 7195, 12: 14265}  # each row's published channel
 
 days = int(sys.argv[1]) if len(sys.argv) > 1 else 30
 rng = random.Random(1)
 drop = pathlib.Path("drop")
 drop.mkdir()
 config = {"max_rate_khz_per_minute": RATE, "history_days": 14, "channels": [{"khz": khz} for khz in CHANNELS]}
+config["channels"] += [
+    {"khz": khz, "from_hour": row, "to_hour": row + 1, "scheduled": True} for row, khz in SCHEDULE.items()
+]
 pathlib.Path("net.json").write_text(json.dumps(config))
 
 expected = {"accepted": set(), "rejected": set()}
@@ -84,7 +88,12 @@ for row, line in enumerate(lines[8:32]):
         expects = usual[row] * muf // own if own and muf < own else usual[row]
         limit = min(expects * 85 // 100, working)
     usable = [str(khz) for khz in reversed(CHANNELS) if khz <= limit] + ["none"]
-    assert line.split()[1:] == [*usable[:2], str(limit), str(len(counted[row]))], line
+    words = []
+    if row in SCHEDULE and SCHEDULE[row] <= working:
+        published = str(SCHEDULE[row])
+        usable = [published] + [khz for khz in usable if khz != published]
+        words = ["scheduled", "doubtful"] if SCHEDULE[row] > limit else ["scheduled"]
+    assert line.split()[1:] == [*usable[:2], str(limit), str(len(counted[row])), *words], line
 
 kept = [f"{low / 1000:.3f}" for hour, low in lows.items() if hour >= now - 336]
 assert [line.split()[1] for line in lines[34:]] == kept
