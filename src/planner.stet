@@ -96,3 +96,36 @@ pub proof fn history_costs_no_primary(net: Config, known: History, hour: Int) {
     Plan.new(net, known).blocks[hour].primary is not none
   }
 }
+
+// Stations that come up on a published channel find the net there, whatever earlier days were like,
+// unless the sounder has just ruled it out. Nor is any other channel passed off as the published
+// one.
+pub proof fn keeps_check_ins(net: Config, known: History, hour: Int) {
+  require 0 <= hour < 24
+
+  spec made = Plan.new(net, known)
+  spec block = made.blocks[hour]
+  claim every entry in net.channels {
+    if entry.scheduled and entry.is_licensed_at(hour) and entry.khz.units <= made.limit_khz * 10 {
+      block.primary == entry.khz and block.is_scheduled
+    }
+  }
+
+  claim if block.is_scheduled {
+    net.channels.any(
+      entry => entry.scheduled and entry.is_licensed_at(hour) and block.primary == entry.khz
+    )
+  }
+}
+
+// A check-in that's out of reach doesn't take the hour's other channels with it.
+pub proof fn schedule_costs_no_primary(net: Config, known: History, hour: Int) {
+  require 0 <= hour < 24
+
+  spec made = Plan.new(net, known)
+  claim if net.channels.any(
+    entry => entry.is_licensed_at(hour) and entry.khz.units <= made.limit_khz * 10
+  ) {
+    made.blocks[hour].primary is not none
+  }
+}
