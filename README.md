@@ -2,9 +2,9 @@
 
 Watches the folder where an ionosonde writes scaled soundings, and makes a fresh frequency plan for a
 radio net from each one. For every hour it picks the highest licensed channel that isn't above that
-hour's limit, and the next highest as a backup. A sounding whose foE or foF2 has moved faster than
-the net allows, or whose MUF is impossible, is set aside with a reason, and changes nothing. It runs
-on Linux.
+hour's limit, and the next highest as a backup, unless the net has scheduled a channel for that hour.
+A sounding whose foE or foF2 has moved faster than the net allows, or whose MUF is impossible, is set
+aside with a reason, and changes nothing. It runs on Linux.
 
 ## Try it
 
@@ -34,11 +34,21 @@ It's read at the start, and the saved plan is then made again, so restart after 
       "working_percent_of_muf": 85,
       "max_muf_percent_of_fof2": 500,
       "history_days": 7,
-      "channels": [{"khz": 5330.5}, {"khz": 7195, "from_hour": 6, "to_hour": 18}]
+      "channels": [
+        {"khz": 3815},
+        {"khz": 5330.5},
+        {"khz": 7195, "from_hour": 6, "to_hour": 18},
+        {"khz": 3815, "from_hour": 19, "to_hour": 21, "scheduled": true}
+      ]
     }
 
 The working limit is `working_percent_of_muf` of the MUF, 85% by default. A channel is licensed all
 day unless it has hours, which are UTC and may run past midnight.
+
+An entry with `"scheduled": true` is a published check-in, and makes its channel the primary in its
+hours. It licenses the channel for those hours too, and a frequency may be listed once for its licence
+and again for its schedule. `scheduled` is true or false, and false by default. The config is bad if
+two scheduled entries share an hour and have different frequencies.
 
 A sounding is rejected if its MUF is below its own foF2, or above `max_muf_percent_of_fof2` percent of
 it. That's a whole number from 100 to 1000, and 500 by default. A wrong MUF inside those bounds goes
@@ -53,16 +63,24 @@ unnoticed, sets the working limit, and is remembered.
     UTC    primary   backup    limit days
     07-08     3815     none     3400    1 doubtful
     09-10     7195   5330.5     7650    0
+    19-20     3815   5330.5     7650    0 scheduled
     22-23     3815     1995     3910    1
 
 There's a row for each hour of the UTC day. Only the last accepted sounding's own hour was measured.
 **Later hours are estimates,** from the same hour on the last days, and the real MUF may be lower.
 
-- `primary` and `backup` are the two highest channels that are licensed then and within `limit`.
+- `primary` and `backup` are the two highest channels that are licensed then and within `limit`,
+  unless the row has a word after `days`.
 - `limit` is the hour's own limit, in kHz. It's never above the working limit.
 - `days` is the number of lows behind the hour's usual MUF.
-- `doubtful` means that no channel is within `limit`. The primary is then the lowest one that's
+- `doubtful` alone means that no channel is within `limit`. The primary is then the lowest one that's
   licensed, and there's no backup. If even that is above the working limit, the row has no channel.
+- `scheduled` means that the primary is the hour's scheduled channel. The backup is the highest other
+  one that's licensed then and within `limit`, and may be above the primary.
+- `scheduled doubtful` is the same, where the scheduled channel is above `limit`.
+
+**A check-in does move while its channel is above the working limit,** since no channel in a plan may
+be. Its rows are then planned as if they weren't scheduled, and don't have the word.
 
 A clock hour's *low* is the lowest MUF accepted in it, by the times inside the soundings. A row's
 *usual MUF* is the median of its lows in the `history_days` × 24 clock hours just before the last
@@ -114,10 +132,15 @@ with the program, even after a kill, so leave that file where it is.
 ## What's proved
 - Every plan that's handed over to be saved has only channels that the config licenses for their
   hour, and no channel or limit above the config's percentage of its sounding's MUF. Each hour has the
-  limit and the days that "The plan" gives it, and the best two channels within that limit, as far as
-  there are any. Failing that, it has its lowest channel if that's within the working limit, and is
-  doubtful just then.
-- An hour that would have a primary with `history_days` at 0 has one at any setting.
+  limit and the days that "The plan" gives it.
+- An hour is marked as scheduled exactly when it has a scheduled channel within the working limit. That
+  channel is then its primary, and is doubtful just if it's above the hour's limit. Its backup is the
+  highest other channel within the hour's limit, if there is one.
+- Any other hour has the best two channels within its limit, as far as there are any. Failing that, it
+  has its lowest channel if that's within the working limit, and is doubtful just then.
+- A backup is never its hour's primary.
+- An hour that would have a primary with `history_days` at 0 has one at any setting. Whatever is
+  scheduled, an hour has a primary if any of its channels is within the working limit.
 - A plan's sounding is the one that has just been accepted or, at the start, the one that was read from
   the plan file. Every accepted sounding gets its plan saved, unless the program fails first.
 - The plan's lows are those that were read from the plan file, with each accepted MUF since then taken
@@ -142,10 +165,10 @@ with the program, even after a kill, so leave that file where it is.
 The proofs are about one run. They begin at the config and the soundings as they were parsed, and end
 at the calls that save and move files.
 
-Checked as it runs: the ranges in the config and in each sounding, that the plan is inside the plan
-folder, that each write is in a place that package.stet lists, that the plan's lock file is still in
-place before each save, and that a file hasn't changed since it was listed, both before it's renamed
-and before it's filed.
+Checked as it runs: the ranges in the config and in each sounding, that no hour is scheduled on two
+frequencies, that the plan is inside the plan folder, that each write is in a place that package.stet
+lists, that the plan's lock file is still in place before each save, and that a file hasn't changed
+since it was listed, both before it's renamed and before it's filed.
 
 Only tested: reading soundings and the config, the text of the plan file and reading it back after a
 restart, where a move puts a file, that every waiting file is found and gets its turn, that the oldest
