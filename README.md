@@ -130,40 +130,45 @@ path or a symbolic link. The lock is on an empty file beside the plan, `.replann
 with the program, even after a kill, so leave that file where it is.
 
 ## What's proved
-- Every plan that's handed over to be saved has only channels that the config licenses for their
-  hour, and no channel or limit above the config's percentage of its sounding's MUF. Each hour has the
-  limit and the days that "The plan" gives it.
-- An hour is marked as scheduled exactly when it has a scheduled channel within the working limit. That
-  channel is then its primary, and is doubtful just if it's above the hour's limit. Its backup is the
-  highest other channel within the hour's limit, if there is one.
-- Any other hour has the best two channels within its limit, as far as there are any. Failing that, it
-  has its lowest channel if that's within the working limit, and is doubtful just then.
+About every plan that's saved:
+- It has only channels that are licensed for their hour, and no channel or limit above the working
+  limit. Each hour has the `limit` and `days` that "The plan" describes.
+- An hour is marked `scheduled` exactly when it has a scheduled channel within the working limit. That
+  channel is then its primary, and is `doubtful` exactly when it's above the hour's limit. Its backup
+  is the highest other channel within the hour's limit, if there is one.
+- Any other hour has the highest channel within its limit, and the next highest, if any, as its backup.
+  If none is within its limit, it has its lowest channel, marked `doubtful`, where the working limit
+  allows. No other unscheduled hour has that mark.
 - A backup is never its hour's primary.
-- An hour that would have a primary with `history_days` at 0 has one at any setting. Whatever is
-  scheduled, an hour has a primary if any of its channels is within the working limit.
-- A plan's sounding is the one that has just been accepted or, at the start, the one that was read from
-  the plan file. Every accepted sounding gets its plan saved, unless the program fails first.
-- The plan's lows are those that were read from the plan file, with each accepted MUF since then taken
-  in, less those that 14 days no longer need. A rejected sounding or a copy changes none of them.
-- A sounding is accepted exactly when its MUF is within the config's bounds, it's at most five minutes
-  ahead of the clock and, unless it's the first, it's newer than the last accepted one and has its
-  foF2 within the config's rate, and its foE too if both have one. A value that equals a limit is
-  within it.
-- An accepted sounding becomes the basis of the next comparison, and nothing else changes that while
-  the program runs. No plan is saved for one that isn't accepted.
-- What's judged is what was read from a file after it was renamed to a private, hidden name. That
-  file is handed over for `accepted/` only if its sounding was accepted and its plan saved, or it
-  repeats the last accepted one. It's handed over for `rejected/` only if it was rejected or has no
-  sounding, and it's moved only after a reason has been saved.
-- A file that seems unfinished, or is known to be open for writing, isn't taken until its wait has run
-  out. One that's both isn't taken at all. The wait for a whole sounding runs out only a minute after
-  that same sounding was first seen, and starts again if anything else is seen in the file.
-- Once a sounding's turn has come, the rest of that listing waits until it has been filed.
-- A line is logged for a file before it's handed over to be filed.
-- No plan is saved, and no file is taken, before the call that locks that plan has succeeded.
+- An hour has a primary if any of its channels is within the working limit, whatever the schedule and
+  `history_days` are.
+- The plan is for the sounding that has just been accepted or, at the start, for the one in the plan
+  file. Its lows are those from the plan file, updated with each MUF accepted since, and kept for 14
+  days.
 
-The proofs are about one run. They begin at the config and the soundings as they were parsed, and end
-at the calls that save and move files.
+About soundings:
+- A sounding is accepted exactly when its MUF is within the config's bounds, it's at most five minutes
+  ahead of the clock, and it's either the first or can follow the last accepted one. To follow, it has
+  to be newer, with its foF2 within the config's rate, and its foE too if both have one. A value that
+  equals a limit is within it.
+- Each is compared with the last accepted one. A rejected sounding or a copy never takes that place,
+  changes no lows, and gets no plan.
+- Every accepted sounding gets its plan saved, unless the program fails first.
+
+About files:
+- What's judged is what was read from a file after it was renamed to a private, hidden name.
+- A file goes to `accepted/` only if its sounding was accepted and its plan saved, or it's a copy of
+  the last accepted one. It goes to `rejected/` only if its sounding was rejected or couldn't be read,
+  and only after a reason has been saved. Either way, it's logged first.
+- A file that seems unfinished, or is known to be open for writing, has to wait before it's taken. One
+  that's both isn't taken at all. How long it waits is only tested.
+- Once a sounding's turn has come, the files that were found with it and come after it wait until it
+  has been filed.
+- No plan is saved, and no file is taken, before the plan has been locked.
+
+The proofs are about one run. They begin with the config and the soundings as they were parsed, and end
+where the program asks to save, move, lock or log something. If the log can't be written, as when its
+disk is full, the program carries on without it.
 
 Checked as it runs: the ranges in the config and in each sounding, that no hour is scheduled on two
 frequencies, that the plan is inside the plan folder, that each write is in a place that package.stet
@@ -172,11 +177,12 @@ since it was listed, both before it's renamed and before it's filed.
 
 Only tested: reading soundings and the config, the text of the plan file and reading it back after a
 restart, where a move puts a file, that every waiting file is found and gets its turn, that the oldest
-comes first, telling that a file is half-written or open, how long to wait for a half-written one, the
-reasons, and what the log says. So are the rules that no sounding is lost, that restarts and kills
-make no difference to a plan, and that the lock keeps a second replanner out. Simulations try disk
-errors, and put a kill, a power cut, a signal, a withdrawal, an added line, new soundings, a reused
-name or a second replanner before each file operation. The scripts in test/ run the built program, and
-race it with a sounder that uses one name and with one that sends in bursts.
+comes first, telling that a file is half-written or open, the reasons, and what the log says. So are
+the rules that no sounding is lost, that restarts and kills make no difference to a plan, and that the
+lock keeps a second replanner out. Simulations try disk errors, and put a kill, a power cut, a signal,
+a withdrawal, an added line, new soundings, a reused name or a second replanner before each file
+operation. The scripts in test/ run the built program, and race it with a sounder that uses one name
+and with one that sends in bursts.
 
-NOTES.md has the open questions about the spec, and the smaller rules.
+NOTES.md has the open questions about the spec, and the smaller rules. REVIEWS.md has what reviews
+have found.
