@@ -716,6 +716,73 @@ test "an open file's minute starts again when its sounding changes" with scenari
   })
 }
 
+// A sounding of 2026-10-07, with no foE and a foF2 of 3.0.
+fn plain(clock: Str, muf: Str) -> Text { sounded(clock, "none", "3.0", muf) }
+
+// Waits out the minute of an open a.sounding, and runs `act` at each instant between the save of
+// its plan and its move. Returns false in the runs that have chosen some other instant.
+fn act_before_the_move(act: concurrent fn()) -> Bool {
+  wait(59s)
+  operation = each(1..=100)
+  (_, acted) = sim.pause_at_file_operation(
+    operation,
+    5s,
+    () => wait(2s),
+    _ => {
+      is_in_time = planned() is not none and not has(accepted, "a")
+      if is_in_time { act() }
+      is_in_time
+    },
+  )
+
+  // So no operation was left out.
+  if operation == 100 { expect acted is none and has(accepted, "a") }
+  acted == true
+}
+
+test "a file that has set the plan is accepted, though half a line is added to it" with scenarios {
+  with_example_net(() => {
+    var process = start_watching()
+    is_killed = each(false, true)
+    was_added_to = main_host().run_function(() => {
+      file = io.open_to_write("drop/a.sounding")
+      file.add(plain("09:00", "4.0"))
+      act_before_the_move(() => {
+        if is_killed { kill() }
+        file.add("hmF2 2")
+      })
+    })
+
+    if not was_added_to { return }
+    if is_killed { process = start_watching() }
+    wait(1s)
+    stop(process)
+    expect filed(accepted) == ["{plain("09:00", "4.0")}hmF2 2"]
+    expect left_in_drop() == ".keep accepted" and rows()[9] == "none none 3400 0"
+  })
+}
+
+test "so it is if that line is finished later, with another sounding waiting" with scenarios {
+  with_example_net(() => {
+    process = start_watching()
+    was_added_to = main_host().run_function(() => {
+      file = io.open_to_write("drop/a.sounding")
+      file.add(plain("09:00", "4.0"))
+      io.save("drop/b.sounding", plain("09:15", "9.0"))
+      if not act_before_the_move(() => file.add("hmF2 2")) { return false }
+      wait(2s)
+      file.add("50\n")
+      true
+    })
+
+    if not was_added_to { return }
+    deliver("c", plain("10:00", "9.0"))
+    stop(process)
+    expect archived(accepted) == "a.sounding b.sounding c.sounding"
+    expect left_in_drop() == ".keep accepted" and rows()[9] == "3815 none 3400 1 doubtful"
+  })
+}
+
 test "a file that can't be read holds up no others, and is set aside in the end" with scenarios {
   with_machine(() => {
     process = start_watching()
