@@ -1260,6 +1260,43 @@ test "a sounding that's added to at any instant keeps its turn" with scenarios {
   })
 }
 
+test "whatever is added to a file, and whenever, it's accepted just if its MUF is in the plan"
+    with scenarios {
+  set_time_limit(120s)
+  with_machine(() => {
+    deliver("a", plain("09:00", "4.0"))
+    deliver("b", plain("09:15", "9.0"))
+    var process = start_command(command)
+    added = each("h\n", "hmF2 2", "MUF 5.0\n", plain("09:05", "5.0"), "h".repeat(1 << 20) + "\n")
+    operation = each(1..=150)
+    (_, found) = sim.pause_at_file_operation(
+      operation,
+      1s,
+      () => wait(1s),
+      _ => {
+        path = waiting_path("a") else return none
+        had_set_the_plan = read_file("plan.txt") is some(text) and text.contains("MUF  4.000")
+        is_killed = each(false, true)
+        if is_killed { kill() }
+        main_host().run_function(() => io.open_to_write(system.any_path(path)).add(added))
+        (had_set_the_plan, is_killed)
+      },
+    )
+
+    // So no operation was left out.
+    if operation == 150 { expect found is not some(some(_)) }
+    some(some((had_set_the_plan, is_killed))) = found else return
+    if is_killed { process = start_watching() }
+    wait(75s)
+    stop(process)
+
+    is_in_the_plan = read_file("plan.txt") is some(text) and text.ends_with("09:00:00Z 4.000\n")
+    if had_set_the_plan or added == "h\n" { expect is_in_the_plan }
+    expect has(accepted, "a") == is_in_the_plan and has(rejected, "a") != is_in_the_plan
+    expect has(accepted, "b")
+  })
+}
+
 test "soundings that are sent in order at any instant are judged in order" with scenarios {
   with_machine(() => {
     // The last may reuse a name that's already being dealt with.
