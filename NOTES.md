@@ -17,8 +17,9 @@
    exactly equals the limit is accepted. A missing foE never lets a foF2 that moved too fast through.
 5. A rejected sounding changes nothing, and never becomes the one that later soundings are compared
    with.
-6. A file that's cut off, or lacks one of its four lines, is never taken for a sounding. Nor is one
-   that's known to be open for writing, until its sounding has stayed the same for a minute.
+6. A file that's cut off before it's judged, or lacks one of its four lines, is never taken for a
+   sounding. Nor is one that's known to be open for writing, until its sounding has stayed the same
+   for a minute.
 7. No sounding is lost, even by a crash or a power cut. It ends up accepted, or set aside with a
    reason.
 8. A file in `accepted/` or `rejected/` is the very one that was judged, even if its name is reused.
@@ -37,6 +38,8 @@
 18. No hour is scheduled on two frequencies. A config that does so is refused.
 19. A schedule makes no difference to a row outside its hours.
 20. A row's backup is never its primary, however often that frequency is listed.
+21. A file whose sounding has set a plan goes to `accepted/`, whatever is added to it afterwards, and
+    even if the program is killed in between.
 
 ## Other rules
 - The working limit is rounded down to a kilohertz, and a rate is rounded up. At 100 kHz a minute,
@@ -68,8 +71,12 @@
 - Later soundings do wait for a whole one that's open, or that changes before it's filed.
 - A file that's judged again, after a crash or a change, is logged again.
 - A file over 1 MiB counts as unreadable.
-- A file is renamed to `.replanner-held.NUMBER.NAME` just before it's judged. One that a crash leaves
-  there takes its turn with the others.
+- A file is renamed to `.replanner-held.NUMBER.NAME` just before it's judged, where NUMBER begins
+  with 0 if it has no sounding. One that a crash leaves there takes its turn with the others.
+- If such a file was whole when it was taken, and begins with the last accepted sounding, it goes to
+  `accepted/` with no wait, whatever follows. So may a copy that's added to just as it's taken.
+- Rule 21 is about what's added. If the sounding itself is overwritten before the file is moved, the
+  file is judged again for its new one, and the plan keeps the old one.
 - Other hidden files, subfolders, symbolic links and other names in the drop folder are left alone.
 - The folder is also listed every 10 seconds, so a network share works too.
 - DATE is the UTC day that a file was moved. A name that's taken there gets `.2`, `.3` and so on, and

@@ -31,6 +31,16 @@ spec fn is_as_last_left(judge: Planner) -> Bool {
   last Planner.consider(left, _, _) returned _ and identical(judge, left)
 }
 
+// The plan that was saved last is for the planner's last accepted sounding.
+spec fn is_saved(judge: Planner) -> Bool {
+  last plan_file.save(_, made) returned _ and judge.last_accepted() == made.history.last
+}
+
+// The file was held for the very sounding that the plan file now has.
+spec fn is_behind_the_plan(held: Held) -> Bool {
+  last plan_file.save(_, made) returned _ and held.file.held_for(made.history.last) is not none
+}
+
 // Runs until the task is canceled, or fails. It's always safe to run again.
 pub fn run(net: Config, folder: DropFolder, take lock: PlanLock) {
   spec plan_path = (old lock).plan_path
@@ -65,15 +75,19 @@ pub fn run(net: Config, folder: DropFolder, take lock: PlanLock) {
 
   // A file is filed under its own verdict, and a new sounding only once its plan is saved.
   claim before DropFolder.keep(_, held, _) {
-    last DropFolder.hold returned some(judged)
-      and judged == held
-      and last Planner.consider(_, next, _) returned verdict
-      and held.file.contents == :sounding(next)
-      and (verdict is :repeat
-        or (verdict is :accepted
-          and last plan_file.save(_, made) returned _
-          and made.history.last == next))
+    is_behind_the_plan(held)
+      or (last DropFolder.hold returned some(judged)
+        and judged == held
+        and last Planner.consider(_, next, _) returned verdict
+        and held.file.contents == :sounding(next)
+        and (verdict is :repeat
+          or (verdict is :accepted
+            and last plan_file.save(_, made) returned _
+            and made.history.last == next)))
   }
+
+  // Whatever has been added to it, and whichever run took it.
+  claim before DropFolder.set_aside(_, held, _, _) { not is_behind_the_plan(held) }
 
   claim before DropFolder.set_aside(_, held, _, _) {
     last DropFolder.hold returned some(judged)
@@ -114,6 +128,12 @@ pub fn run(net: Config, folder: DropFolder, take lock: PlanLock) {
       identical(daemon.planner, first)
     }
 
+    invariant if plan_file.save called {
+      is_saved(daemon.planner)
+    } else {
+      daemon.planner.current is none
+    }
+
     // While the lock keeps the folder open, Linux may not report that it was removed or replaced.
     if not (io.stat(folder.top) is some(found) and found.is_same_file(watched)) {
       fail FolderGone {}
@@ -138,6 +158,12 @@ fn Daemon.handle_arrivals(edit self) {
   for arrival in arrivals {
     invariant if Planner.consider called {
       is_as_last_left(@planner)
+    } else {
+      identical(@planner, old @planner)
+    }
+
+    invariant if plan_file.save called {
+      is_saved(@planner)
     } else {
       identical(@planner, old @planner)
     }
@@ -188,6 +214,11 @@ fn Daemon.handle(edit self, arrival: Arrival) -> NextStep {
     DropFolder.move returned true
   }
 
+  // A crash may come between saving a plan and moving its file, and the writer may then add more.
+  if @planner.last_accepted() is some(planned) and arrival.held_for(planned) is some(resumed) {
+    return if @keep_repeat(resumed) { :go_on } else { :list_again }
+  }
+
   if not (@is_ready(arrival) and @folder.still_has(arrival)) {
     return if arrival.may_hold_a_sounding() { :list_again } else { :go_on }
   }
@@ -231,13 +262,14 @@ fn Daemon.judge(edit self, held: Held, next: Sounding) -> Bool {
       @publish()
       @folder.keep(held, today())
     }
-    // Either the sounder sent it twice, or a crash came between saving its plan and moving it.
-    :repeat => {
-      logging.info("already accepted", [("file", "{held.name()}")])
-      @folder.keep(held, today())
-    }
+    :repeat => @keep_repeat(held)
     :rejected(reason) => @reject(held, "{reason}")
   }
+}
+
+fn Daemon.keep_repeat(self, held: Held) -> Bool {
+  logging.info("already accepted", [("file", "{held.name()}")])
+  @folder.keep(held, today())
 }
 
 fn Daemon.reject(self, held: Held, reason: Str) -> Bool {

@@ -3,7 +3,8 @@
 // there for the next run.
 //
 // The sounder may reuse a name at any instant, and no check can rule that out before a rename. So a
-// file is first *held*: given a hidden name that only this program uses, and read again there.
+// file is first *held*: given a hidden name that only this program uses, and read again there. A
+// writer that had it open can still change it, so it's checked once more before it's moved.
 import io
 import system
 import time
@@ -18,10 +19,17 @@ const max_name_bytes = 230
 // A held file is named .replanner-held.NUMBER.NAME.
 const held_prefix = ".replanner-held."
 
+// NUMBER begins with 0 if the file had no sounding. So the name still tells, after a crash, that
+// this file can't be the one that set the plan.
+const unusable_prefix = ".replanner-held.0"
+
 pub type DropFolder { pub readonly top: Path }
 
-// A file as it was when it was read.
-pub data Arrival { name: Text, stat: io.Stat, contents: Contents }
+// A file as it was when it was read. `opening` is the sounding that it begins with, even if what
+// follows makes it malformed.
+pub data Arrival { name: Text, stat: io.Stat, contents: Contents, opening: Sounding? }
+  where if contents is :sounding(whole) { opening == whole }
+
 pub type Contents = sounding(Sounding) | malformed(Malformed) | unreadable(system.FsError)
 
 // A file that was read where the sounder can't replace it. Only such a file can be filed.
@@ -30,6 +38,11 @@ pub type Held { pub readonly file: Arrival }
 
 // The name that the sounder gave it.
 pub fn Held.name(self) -> Str { name_before_hold(@file.name) else @file.name }
+
+// Returns the file if it was held for this sounding, and has at most been added to since.
+pub fn Arrival.held_for(self, accepted: Sounding) -> Held? {
+  if was_held_whole(@name) and @opening == accepted { Held { file: self } } else { none }
+}
 
 // Whether waiting could mend it. A writer may only make its file readable at the end.
 pub fn Arrival.may_be_unfinished(self) -> Bool {
@@ -84,6 +97,10 @@ fn name_before_hold(name: Str) -> Str? {
   if rest.is_empty() or rest.starts_with(".") { none } else { rest }
 }
 
+fn was_held_whole(name: Str) -> Bool {
+  name.starts_with(held_prefix) and not name.starts_with(unusable_prefix)
+}
+
 // Reads the files that are waiting. They're returned in turn, whatever their names, so that a
 // backlog is judged as it would have been when it arrived.
 pub fn DropFolder.arrivals(self) -> List<Arrival> {
@@ -110,21 +127,45 @@ fn DropFolder.look_at(self, name: Str) -> Arrival? {
   stat = try io.stat_no_follow(@path_of(name))
   if stat.kind is not :file { return none }
 
-  bytes = io.read(@path_of(name), max_file_bytes) catch e {
-    return match e.reason {
+  @read(name, stat) catch e {
+    match e.reason {
       :missing => none
       :canceled => fail e
-      else => Arrival { name, stat, contents: :unreadable(e.reason) }
+      else => Arrival { name, stat, contents: :unreadable(e.reason), opening: none }
     }
   }
+}
 
-  contents = Contents.sounding(sounding.parse(bytes)) catch reason { :malformed(reason) }
-  Arrival { name, stat, contents }
+fn DropFolder.read(self, name: Str, stat: io.Stat) -> Arrival {
+  path = @path_of(name)
+  bytes = io.read(path, max_file_bytes) catch e {
+    if not (e.reason is :too_large and was_held_whole(name)) { fail e }
+
+    // It has outgrown the limit since it was held, and may have set the plan by then.
+    start = io.open(path).read_exact(0, max_file_bytes) else fail io.error(path, :changed)
+    opening = sounding.parse_opening(start)
+    return Arrival { name, stat, contents: :unreadable(:too_large), opening }
+  }
+
+  whole = sounding.parse(bytes) catch reason {
+    opening = sounding.parse_opening(bytes)
+    return Arrival { name, stat, contents: :malformed(reason), opening }
+  }
+
+  Arrival { name, stat, contents: :sounding(whole), opening: whole }
 }
 
 // Whether the file is still the one that was read. The sounder may reuse a name.
 pub fn DropFolder.still_has(self, arrival: Arrival) -> Bool {
   io.stat_no_follow(@path_of(arrival.name)) == arrival.stat
+}
+
+// Like `still_has`, but anything may have been added after its sounding.
+fn DropFolder.still_begins_as(self, arrival: Arrival) -> Bool {
+  @still_has(arrival)
+    or (@look_at(arrival.name) is some(again)
+      and again.stat.is_same_file(arrival.stat)
+      and again.opening == arrival.opening)
 }
 
 // Whether a program has the file open for writing. Linux only tells that to its owner and to root.
@@ -145,11 +186,21 @@ pub fn DropFolder.hold(self, arrival: Arrival) -> Held? {
       }
   }
 
-  if name_before_hold(arrival.name) is not none { return Held { file: arrival } }
+  // Only a file with a sounding is ever given a name that says so.
+  claim if succeeds and result is some(held) and was_held_whole(held.file.name) {
+    held.file == arrival or arrival.contents is :sounding(_)
+  }
+
+  // One that was held as unusable needs a new name if its writer has mended it.
+  is_whole = arrival.contents is :sounding(_)
+  first_name = name_before_hold(arrival.name)
+  if first_name is not none and (was_held_whole(arrival.name) or not is_whole) {
+    return Held { file: arrival }
+  }
 
   // `rename_new` won't do, since on NFS it links and then removes, and could remove a replacement.
   // It has to be durable, or a power cut could put an accepted sounding back in the sounder's way.
-  name = @free_held_name(arrival.name)
+  name = @free_held_name(first_name else arrival.name, is_whole)
   io.rename(@path_of(arrival.name), @path_of(name)) catch io.Error { reason: :missing, .. } {
     return none
   }
@@ -159,20 +210,23 @@ pub fn DropFolder.hold(self, arrival: Arrival) -> Held? {
   if file.stat == arrival.stat and file.contents == arrival.contents { Held { file } } else { none }
 }
 
-fn DropFolder.free_held_name(self, name: Str) -> Text {
+fn DropFolder.free_held_name(self, name: Str, is_whole: Bool) -> Text {
+  prefix = if is_whole { held_prefix } else { unusable_prefix }
   var number = 1
   loop {
-    candidate = "{held_prefix}{number}.{name.first_bytes(max_name_bytes)}"
+    candidate = "{prefix}{number}.{name.first_bytes(max_name_bytes)}"
     if io.stat_no_follow(@path_of(candidate)) is none { return candidate }
     number += 1
   }
 }
 
-// Returns false if the file has gone or changed.
+// Returns false if the file has gone or its sounding was overwritten. What's added doesn't count,
+// since the plan has been made by now.
 pub fn DropFolder.keep(self, held: Held, today: time.Date) -> Bool {
   folder: Path = "{@path_of("accepted")}/{today}"
   io.make_folders(folder)
-  @move(held.file, "{folder}/{name_in(folder, held)}")
+  name = name_in(folder, held)
+  @still_begins_as(held.file) and @move(held.file, "{folder}/{name}")
 }
 
 // Returns false if the file has gone or changed, so that the reason is no longer about it.
@@ -186,7 +240,7 @@ pub fn DropFolder.set_aside(self, held: Held, reason: Str, today: time.Date) -> 
 
   reason_file: Path = "{folder}/{name}.reason"
   io.save(reason_file, "{reason}\n")
-  was_moved = @move(held.file, "{folder}/{name}")
+  was_moved = @still_has(held.file) and @move(held.file, "{folder}/{name}")
   if not was_moved { io.remove(reason_file) }
   was_moved
 }
@@ -195,15 +249,12 @@ fn DropFolder.move(self, arrival: Arrival, target: Path) -> Bool {
   // A sounding is removed only if that same file is safely in the archive.
   claim before io.remove(_, _) {
     io.sync_parent(target) returned _
-      and last io.stat_no_follow(target) returned found
-      and found == arrival.stat
+      and last io.stat_no_follow(target) returned some(found)
+      and found.is_same_file(arrival.stat)
   }
 
-  // A writer that had it open before it was held can still change it.
-  if not @still_has(arrival) { return false }
-
   // A power cut in the middle of a rename can leave the file under both names.
-  if io.stat_no_follow(target) == arrival.stat {
+  if io.stat_no_follow(target) is some(found) and found.is_same_file(arrival.stat) {
     io.sync_parent(target)
     io.remove(@path_of(arrival.name))
     return true
@@ -223,7 +274,8 @@ fn DropFolder.path_of(self, name: Str) -> Path { "{@top}/{name}" }
 fn name_in(folder: Path, held: Held) -> Text {
   stem = held.name().first_bytes(max_name_bytes)
   var candidate = copy stem, number = 1
-  while io.stat_no_follow("{folder}/{candidate}") is some(holder) and holder != held.file.stat {
+  while io.stat_no_follow("{folder}/{candidate}") is some(holder)
+      and not holder.is_same_file(held.file.stat) {
     number += 1
     candidate = "{stem}.{number}"
   }

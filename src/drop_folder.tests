@@ -106,12 +106,45 @@ test "a held file is replaced neither by the sounder nor by the next one that's 
   expect waiting() == ".replanner-held.1.a.sounding .replanner-held.2.a.sounding a.sounding"
 }
 
-test "a held file that its writer adds to stays for another turn" {
+test "a held file that its writer adds to can be kept, but not set aside for the old reason" {
   arrive("a.sounding")
   writer = io.open_to_write("drop/a.sounding")
   held = hold_first()
   writer.add("MUF 5.0\n")
-  expect not folder().keep(held, today)
   expect not folder().set_aside(held, "it's wrong", today)
   expect waiting() == held.file.name and io.list_names("drop/rejected/2027-01-07").is_empty()
+  expect folder().keep(held, today) and waiting() == ""
+}
+
+test "a held file whose sounding is overwritten stays for another turn" {
+  arrive("a.sounding")
+  writer = io.open_to_write("drop/a.sounding")
+  held = hold_first()
+  writer.write_at(0, "time 2027-01-07T09:15:00Z\nfoE 2.85\nfoF2 6.425\nMUF 10.8\n")
+  expect not folder().keep(held, today) and waiting() == held.file.name
+}
+
+test "a file that a crash left under both names is kept once, though it's added to" {
+  arrive("a.sounding")
+  writer = io.open_to_write("drop/a.sounding")
+  held = hold_first()
+  io.make_folders("drop/accepted/2027-01-07")
+  file_details.make_hard_link("drop/{held.file.name}", "drop/accepted/2027-01-07/a.sounding")
+  writer.add("h\n")
+  expect folder().keep(held, today) and waiting() == ""
+  expect io.list_names("drop/accepted/2027-01-07").join(" ") == "a.sounding"
+}
+
+test "a file counts as held for its sounding only if it was whole then" {
+  arrive("a.sounding")
+  text = io.read_text("drop/a.sounding")
+  writer = io.open_to_write("drop/a.sounding")
+  expect folder().arrivals()[0].held_for(sounding.parse(text)) is none
+
+  writer.add("hmF2 2")
+  expect hold_first().file.held_for(sounding.parse(text)) is none
+
+  writer.add("50\n")
+  mended = hold_first()
+  expect mended.file.held_for(sounding.parse(text)) == mended and mended.name() == "a.sounding"
 }

@@ -723,7 +723,7 @@ fn plain(clock: Str, muf: Str) -> Text { sounded(clock, "none", "3.0", muf) }
 // its plan and its move. Returns false in the runs that have chosen some other instant.
 fn act_before_the_move(act: concurrent fn()) -> Bool {
   wait(59s)
-  operation = each(1..=100)
+  operation = each(1..=160)
   (_, acted) = sim.pause_at_file_operation(
     operation,
     5s,
@@ -736,7 +736,7 @@ fn act_before_the_move(act: concurrent fn()) -> Bool {
   )
 
   // So no operation was left out.
-  if operation == 100 { expect acted is none and has(accepted, "a") }
+  if operation == 160 { expect acted is none and has(accepted, "a") }
   acted == true
 }
 
@@ -1294,6 +1294,26 @@ test "whatever is added to a file, and whenever, it's accepted just if its MUF i
     if had_set_the_plan or added == "h\n" { expect is_in_the_plan }
     expect has(accepted, "a") == is_in_the_plan and has(rejected, "a") != is_in_the_plan
     expect has(accepted, "b")
+  })
+}
+
+test "a copy that's spoiled before it's judged is rejected, whenever the program is killed"
+    with scenarios {
+  with_machine(() => {
+    _ = start_watching()
+    deliver("a", scaled("09:00"))
+    (added, delay) = each(("hmF2 2", 59s), ("MUF 5.0\n", 0s))
+    rename_onto("copy", scaled("09:00") + added)
+    if delay > 0s { wait(delay) }
+    operation = each(1..=100)
+    (_, killed) = sim.pause_at_file_operation(operation, 1s, () => wait(2s), _ => kill())
+    if operation == 100 { expect killed is none and has(rejected, "copy") }
+    if killed is none { return }
+
+    process = start_watching()
+    wait(75s)
+    stop(process)
+    expect archived(accepted) == "a.sounding" and has(rejected, "copy")
   })
 }
 

@@ -48,7 +48,25 @@ pub fn parse(contents: [u8]) -> Sounding {
   if not contents.ends_with("\n") { fail Malformed.cut_off }
 
   text = contents.utf8_lossy()
-  lines = text.trim_prefix("\u{FEFF}").lines()
+  read_lines(lines_of(text))
+}
+
+// Returns the sounding that a file had when its four lines were first there, whatever follows them.
+pub fn parse_opening(contents: [u8]) -> Sounding? {
+  text = contents[..try contents.find_last('\n')].utf8_lossy()
+  lines = lines_of(text)
+  var end = 0
+  for field in Field.all {
+    end = max(end, try lines.find_where(line => gives(line, field)))
+  }
+
+  read_lines(lines[..=end]) catch _ { none }
+}
+
+fn lines_of(text: Str) -> List<Str> { text.trim_prefix("\u{FEFF}").lines() }
+fn gives(line: Str, field: Field) -> Bool { line.words().first() == field.label }
+
+fn read_lines(lines: [Str]) -> Sounding {
   Sounding {
     taken: read_time(lines),
     fo_e: read_fo_e(lines),
@@ -58,7 +76,7 @@ pub fn parse(contents: [u8]) -> Sounding {
 }
 
 fn value_of(lines: [Str], field: Field) -> Text {
-  matching = lines.filter(line => line.words().first() == field.label)
+  matching = lines.filter(line => gives(line, field))
   line = matching.first() else fail Malformed.missing(field)
   if matching.size > 1 { fail Malformed.repeated(field) }
   line.trim().trim_prefix(field.label).trim()
