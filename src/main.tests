@@ -250,6 +250,54 @@ test "a sounding with no foE has all the other checks" with scenarios {
   })
 }
 
+test "an impossible foE is rejected, and shuts out no good sounding" with scenarios {
+  with_example_net(() => {
+    process = start_watching()
+    deliver("a", sounded("09:00", "2.85", "3.0", "9.0"))
+    deliver("b", sounded("09:15", "none", "3.0", "9.0"))
+    before = read_file("plan.txt")
+    deliver("c", sounded("09:30", "28.5", "3.0", "9.0"))
+    expect reason_for("c") == "its foE of 28500 kHz is above its foF2 of 3000 kHz\n"
+    expect read_file("plan.txt") == before
+
+    deliver("d", sounded("09:45", "2.85", "3.0", "5.0"))
+    expect has(accepted, "d") and rows()[9] == "3815 none 4250 0"
+    stop(process)
+  })
+}
+
+test "even the first foE may be no more than its foF2, but any other reason comes first"
+    with scenarios {
+  with_example_net(() => {
+    process = start_watching()
+    deliver("a", sounded("09:00", "3.001", "3.0", "9.0"))
+    expect reason_for("a") == "its foE of 3001 kHz is above its foF2 of 3000 kHz\n"
+    deliver("b", sounded("09:15", "3.0", "3.0", "9.0"))
+    expect has(accepted, "b")
+
+    deliver("c", sounded("09:30", "28.5", "3.0", "9.0"))
+    expect reason_for("c") is some(reason)
+      and reason.starts_with("its foE moved from 3000 to 28500")
+    deliver("d", sounded("09:45", "3.001", "3.0", "2.9"))
+    expect reason_for("d") == "its MUF of 2900 kHz is below its foF2 of 3000 kHz\n"
+    stop(process)
+  })
+}
+
+test "a saved sounding with an impossible foE stays the last accepted one" with scenarios {
+  with_example_net(() => {
+    write_file("plan.txt", old_form.utf8_lossy().replace("foE  none", "foE  28.500"))
+    process = start_watching()
+    before = read_file("plan.txt")
+    deliver("again", dated("10-06T22:00:00", "5.0").replace("none", "28.5"))
+    deliver("b", dated("10-06T22:15:00", "5.0").replace("none", "2.85"))
+    expect has(accepted, "again") and read_file("plan.txt") == before
+    expect reason_for("b") is some(reason)
+      and reason.starts_with("its foE moved from 28500 to 2850")
+    stop(process)
+  })
+}
+
 test "a plan is a warning if even one hour lacks a backup" with scenarios {
   (hours, logged) = each(
     (`"to_hour": 24`, `info: replanned channels="00-24 5357/3815"`),
