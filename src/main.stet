@@ -36,6 +36,13 @@ claim before plan_file.save(_, made) {
   }
 }
 
+// Nor with an E layer that's denser than its F2 layer, which later soundings would be held to.
+claim before plan_file.save(_, made) {
+  if Planner.consider called and made.history.last.fo_e is some(fo_e) {
+    fo_e <= made.history.last.fo_f2
+  }
+}
+
 // No plan is written and no sounding is taken before the plan is locked.
 claim before plan_file.save(path, _) { PlanLock.acquire(path) returned some(_) }
 claim before plan_file.save_placeholder(path) { PlanLock.acquire(path) returned some(_) }

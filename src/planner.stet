@@ -47,6 +47,9 @@ pub fn Planner.consider(edit self, next: Sounding, now: Moment) -> Verdict {
       and next.fo_f2 * @net.working_percent_of_muf / 100 <= made.limit_khz <= next.fo_f2 * 10
   }
 
+  // The E layer that later soundings are compared with is never above the F2 layer.
+  claim if result is :accepted and next.fo_e is some(fo_e) { fo_e <= next.fo_f2 }
+
   // Whatever either sounding has for foE, a foF2 that moved too fast never gets through.
   claim if result is :accepted and old @last_accepted() is some(previous) {
     (next.fo_f2 - previous.fo_f2).abs() * 60_000_000
