@@ -25,7 +25,7 @@
 8. A file in `accepted/` or `rejected/` is the very one that was judged, even if its name is reused.
 9. Soundings that are written one at a time, oldest first, are judged in that order.
 10. Every verdict is logged before its file is moved.
-11. No sounding is accepted with a MUF outside the net's bounds.
+11. No sounding is accepted with a MUF outside the net's bounds, or a foE above its own foF2.
 12. Only one running replanner writes a plan file.
 13. History never leaves an hour without a primary if it would have one with `history_days` at 0.
 14. A plan depends only on the config and the accepted soundings. Rejected soundings, copies, restarts
@@ -59,8 +59,10 @@
   set aside as a second file.
 - The rate uses the times inside the soundings, to the second. One limit serves both layers, and the
   reason names foF2 if both broke it.
-- The MUF is checked last, so any other reason to reject a sounding is the one that's given.
-- The bounds on the MUF are for new soundings. Those in the plan file stay, whatever they are.
+- Of several reasons to reject a sounding, the first is given: its time, its rates, its MUF, and then
+  a foE above its foF2.
+- The bounds on the MUF and on foE are for new soundings. Those in the plan file stay, whatever they
+  are, and a copy of the last one still goes to `accepted/`.
 - `999.90` and `999.900` mean no foE too, and `None` is malformed. The log has no `foE_khz` for a
   sounding with no foE.
 - An hour with no usable channel, or only one, says `none`.

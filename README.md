@@ -3,8 +3,8 @@
 Watches the folder where an ionosonde writes scaled soundings, and makes a fresh frequency plan for a
 radio net from each one. For every hour it picks the highest licensed channel that isn't above that
 hour's limit, and the next highest as a backup, unless the net has scheduled a channel for that hour.
-A sounding whose foE or foF2 has moved faster than the net allows, or whose MUF is impossible, is set
-aside with a reason, and changes nothing. It runs on Linux.
+A sounding whose foE or foF2 has moved faster than the net allows, or whose MUF or foE is impossible,
+is set aside with a reason, and changes nothing. It runs on Linux.
 
 ## Try it
 
@@ -105,6 +105,9 @@ break.
 says `foE  none`. The rate of foE is checked only if this sounding and the last accepted one both have
 one. The line still has to be there, and foF2 and the MUF need real values.
 
+A sounding is rejected if its foE is above its own foF2. **Any other wrong foE after `foE none`, or a
+wrong foF2 after a gap, can get in,** and then shuts out good soundings until the rate allows them.
+
 Each file is moved to `accepted/DATE/` or `rejected/DATE/` inside the drop folder. A rejected one has
 a `.reason` file beside it. A sounding is also rejected if it's malformed, is no newer than the last
 accepted one, or is dated over five minutes ahead of this machine's clock.
@@ -122,8 +125,8 @@ in a backlog.
 The plan file begins with the last accepted sounding, ends with the lows that 14 days need, and is all
 that the program remembers. Emptying `accepted/` forgets nothing. If the lows can't be read, the
 program says so, exits with 1 and leaves the file alone. The very first sounding has nothing to be
-compared with, and is trusted if its MUF is in bounds. If a wrong one got in, stop the program, remove
-the plan file and start it again, which forgets everything.
+compared with, and is trusted if its MUF and foE are in bounds. If a wrong one got in, stop the program,
+remove the plan file and start it again, which forgets everything.
 
 Only one replanner can have a plan file. A second exits with 1, even if it names the plan by another
 path or a symbolic link. The lock is on an empty file beside the plan, `.replanner-lock.NAME`. It ends
@@ -147,10 +150,10 @@ About every plan that's saved:
   days.
 
 About soundings:
-- A sounding is accepted exactly when its MUF is within the config's bounds, it's at most five minutes
-  ahead of the clock, and it's either the first or can follow the last accepted one. To follow, it has
-  to be newer, with its foF2 within the config's rate, and its foE too if both have one. A value that
-  equals a limit is within it.
+- A sounding is accepted exactly when its MUF is within the config's bounds, any foE is no higher than
+  its foF2, it's at most five minutes ahead of the clock, and it's either the first or can follow the
+  last accepted one. To follow, it has to be newer, with its foF2 within the config's rate, and its foE
+  too if both have one. A value that equals a limit is within it.
 - Each is compared with the last accepted one. A rejected sounding or a copy never takes that place,
   changes no lows, and gets no plan.
 - Every accepted sounding gets its plan saved, unless the program fails first.

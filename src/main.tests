@@ -35,7 +35,7 @@ fn stop(process: HostProcess) {
   expect process.wait_for_exit(1s) == 0
 }
 
-fn scaled(clock: Str, fo_f2: Str = "6.0", muf: Str = "9.0", fo_e: Str = "3.0") -> Text {
+fn scaled(clock: Str, fo_f2: Str = "6.0", muf: Str = "9.0", fo_e: Str = "2.0") -> Text {
   "time 2027-01-07T{clock}:00Z\nfoE {fo_e}\nfoF2 {fo_f2}\nMUF {muf}\n"
 }
 
@@ -99,10 +99,10 @@ test "each sounding is accepted or rejected as it arrives, and logged" with scen
     stop(process)
     expect process.stderr() == """
       info: watching for *.sounding files folder="drop"
-      info: accepted file="a.sounding" taken="2027-01-07T09:00:00Z" foE_khz=3000 foF2_khz=6000 muf_khz=9000
+      info: accepted file="a.sounding" taken="2027-01-07T09:00:00Z" foE_khz=2000 foF2_khz=6000 muf_khz=9000
       info: replanned channels="00-24 7195/5357" limit_khz=7650
       warn: rejected file="b.sounding" reason="{too_fast}"
-      info: accepted file="c.sounding" taken="2027-01-07T09:30:00Z" foE_khz=3000 foF2_khz=3000 muf_khz=5000
+      info: accepted file="c.sounding" taken="2027-01-07T09:30:00Z" foE_khz=2000 foF2_khz=3000 muf_khz=5000
       warn: replanned channels="00-24 3815/none" limit_khz=4250
 
       """
@@ -1600,8 +1600,9 @@ test "it matches a simple model, for any config and with or without restarts" (
       deliver("{index}", scaled(clock, "{step.fo_f2}", "{2 * step.muf}", fo_e))
 
       is_muf_possible = 100 * step.fo_f2 <= 200 * step.muf <= net.max_muf_percent() * step.fo_f2
+      is_possible = is_muf_possible and not (step.fo_e is :scaled(mhz) and mhz > step.fo_f2)
       is_kept = match last {
-        none => is_muf_possible
+        none => is_possible
         some((then, was)) => {
           e_moved = if (was.fo_e, step.fo_e) is (:scaled(from), :scaled(to)) {
             to - from
@@ -1612,7 +1613,7 @@ test "it matches a simple model, for any config and with or without restarts" (
           moved = 1000 * max(e_moved.abs(), (step.fo_f2 - was.fo_f2).abs())
           is_alike = step.muf == was.muf and (step.fo_e is :scaled(_)) == (was.fo_e is :scaled(_))
           moved <= net.khz_per_minute() * (minute - then)
-            and if minute > then { is_muf_possible } else { is_alike }
+            and if minute > then { is_possible } else { is_alike }
         }
       }
 

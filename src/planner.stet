@@ -26,7 +26,8 @@ pub fn Planner.last_accepted(self) -> Sounding? { @current?.history.last }
 pub fn Planner.consider(edit self, next: Sounding, now: Moment) -> Verdict {
   claim (result is :accepted)
     == (screening.can_follow(next, old @last_accepted(), @net.max_rate_khz_per_minute, now)
-      and screening.is_muf_in_bounds(next, @net.max_muf_percent_of_fof2))
+      and screening.is_muf_in_bounds(next, @net.max_muf_percent_of_fof2)
+      and screening.is_fo_e_in_bounds(next))
   claim (result is :repeat) == (old @last_accepted() == next)
   claim if result is :accepted {
     @last_accepted() == next and @net == old @net

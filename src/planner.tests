@@ -8,7 +8,7 @@ const net = Config {
 const now = Moment.epoch() + 24h
 
 fn at(minute: Int, fo_f2: sounding.Kilohertz, muf: sounding.Kilohertz = 9000) -> Sounding {
-  Sounding { taken: Moment.epoch() + 1m * minute, fo_e: 3000, fo_f2, muf }
+  Sounding { taken: Moment.epoch() + 1m * minute, fo_e: 2000, fo_f2, muf }
 }
 
 fn Planner.primary(self) -> config.Frequency? { (try @current).blocks[0].primary }

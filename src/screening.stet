@@ -17,6 +17,7 @@ pub type Rejection =
   | too_fast(field: Field, change: Change, limit: Rate)
   | muf_too_low(muf: Kilohertz, fo_f2: Kilohertz)
   | muf_too_high(muf: Kilohertz, fo_f2: Kilohertz, limit: MufPercent)
+  | fo_e_too_high(fo_e: Kilohertz, fo_f2: Kilohertz)
 
 // How one critical frequency has moved between two soundings.
 pub data Change { from: Kilohertz, to: Kilohertz, elapsed: Duration } where elapsed > 0s
@@ -35,6 +36,7 @@ pub Rejection is Shown {
       :too_fast(field, change, limit) => "its {field.label} moved from {change.from} to {change.to} kHz in {change.elapsed}, which is {change.rate()} kHz/min, and the limit is {limit}"
       :muf_too_low(muf, fo_f2) => "its MUF of {muf} kHz is below its foF2 of {fo_f2} kHz"
       :muf_too_high(muf, fo_f2, limit) => "its MUF of {muf} kHz is above {limit}% of its foF2 of {fo_f2} kHz, which allows up to {highest_muf(fo_f2, limit)} kHz"
+      :fo_e_too_high(fo_e, fo_f2) => "its foE of {fo_e} kHz is above its foF2 of {fo_f2} kHz"
     }
   }
 }
@@ -46,6 +48,10 @@ spec fn is_within_rate(from: Int, to: Int, micros: Int, limit: Int) -> Bool {
 
 pub spec fn is_muf_in_bounds(next: Sounding, percent: MufPercent) -> Bool {
   next.fo_f2 * 100 <= next.muf * 100 <= next.fo_f2 * percent
+}
+
+pub spec fn is_fo_e_in_bounds(next: Sounding) -> Bool {
+  if next.fo_e is some(fo_e) { fo_e <= next.fo_f2 }
 }
 
 pub spec fn can_follow(next: Sounding, last: Sounding?, limit: Rate, now: Moment) -> Bool {
@@ -69,11 +75,17 @@ pub fn rejection(
   now: Moment,
 ) -> Rejection? {
   claim (result is none)
-    == (can_follow(next, last, limit, now) and is_muf_in_bounds(next, muf_limit))
+    == (can_follow(next, last, limit, now)
+      and is_muf_in_bounds(next, muf_limit)
+      and is_fo_e_in_bounds(next))
 
-  // The MUF is only blamed when nothing else is wrong.
+  // The MUF is only blamed when the time and the rates are right, and the foE when the MUF is too.
   claim if result is some(:muf_too_low(_, _) | :muf_too_high(_, _, _)) {
     can_follow(next, last, limit, now)
+  }
+
+  claim if result is some(:fo_e_too_high(_, _)) {
+    can_follow(next, last, limit, now) and is_muf_in_bounds(next, muf_limit)
   }
 
   // A steady ionosphere never costs the net a fresh plan, whatever the rate limit. Nor does an E
@@ -81,10 +93,16 @@ pub fn rejection(
   claim if last is some(steady)
       and steady.fo_f2 == next.fo_f2
       and (steady.fo_e == next.fo_e or steady.fo_e is none or next.fo_e is none) {
-    if steady.taken < next.taken <= now and is_muf_in_bounds(next, muf_limit) { result is none }
+    if steady.taken < next.taken <= now
+        and is_muf_in_bounds(next, muf_limit)
+        and is_fo_e_in_bounds(next) {
+      result is none
+    }
   }
 
-  cannot_follow(next, last, limit, now) else impossible_muf(next, muf_limit)
+  cannot_follow(next, last, limit, now)
+    else impossible_muf(next, muf_limit)
+    else impossible_fo_e(next)
 }
 
 fn cannot_follow(next: Sounding, last: Sounding?, limit: Rate, now: Moment) -> Rejection? {
@@ -105,6 +123,11 @@ fn impossible_muf(next: Sounding, limit: MufPercent) -> Rejection? {
   if next.muf < next.fo_f2 { return :muf_too_low(next.muf, next.fo_f2) }
   if next.muf > highest_muf(next.fo_f2, limit) { return :muf_too_high(next.muf, next.fo_f2, limit) }
   none
+}
+
+fn impossible_fo_e(next: Sounding) -> Rejection? {
+  fo_e = try next.fo_e
+  if fo_e > next.fo_f2 { :fo_e_too_high(fo_e, next.fo_f2) } else { none }
 }
 
 // It's rounded down, so that a whole MUF is over it just when it's over the exact bound.

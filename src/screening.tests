@@ -46,10 +46,15 @@ test "the MUF may move at any rate within its bounds" {
   expect rejection(next, last, 0, 500, noon) is none
 }
 
-test "any other reason comes before the MUF's" {
+test "a wrong time or rate is blamed before the MUF" {
   next = Sounding { ..last, taken: noon + 1m, muf: each(900, 90_000) }
   expect rejection(next, none, 100, 500, noon - 1h) == :from_the_future
   expect rejection(Sounding { ..next, taken: noon }, last, 100, 500, noon) == :not_newer(noon)
   expect rejection(Sounding { ..next, fo_e: 1 }, last, 100, 500, noon)
     is some(:too_fast(:fo_e, _, _))
+}
+
+test "foE may equal foF2, and one kilohertz more is rejected" {
+  expect after(1h, fo_e: 6000) is none
+  expect after(1h, fo_e: 6001) == :fo_e_too_high(6001, 6000)
 }

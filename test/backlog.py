@@ -40,6 +40,8 @@ for minute in range(0, days * 24 * 60, 15):
     muf = fo_f2 * 3 // 2
     if rng.random() < 0.05:
         muf = rng.choice([muf * 10, muf // 10])  # a slipped decimal point
+    if fo_e and rng.random() < 0.05:
+        fo_e *= 10
 
     # The names say nothing about the order.
     name = f"{rng.getrandbits(64):016x}.sounding"
@@ -51,7 +53,7 @@ for minute in range(0, days * 24 * 60, 15):
 
     e_moved = abs(fo_e - last[1]) if last and last[1] and fo_e else 0
     is_too_fast = last and max(e_moved, abs(fo_f2 - last[2])) > RATE * (minute - last[0])
-    if is_too_fast or not fo_f2 <= muf <= 5 * fo_f2:
+    if is_too_fast or not (fo_e or 0) <= fo_f2 <= muf <= 5 * fo_f2:
         expected["rejected"].add(name)
     else:
         expected["accepted"].add(name)
