@@ -831,6 +831,47 @@ test "so it is if that line is finished later, with another sounding waiting" wi
   })
 }
 
+fn accepted_in_log(process: HostProcess) -> Text {
+  log = process.stderr()
+  log.lines()
+    .filter_map(line => line.strip_prefix(`info: accepted file="`)?.first_bytes(1))
+    .join(" ")
+}
+
+test "a backlog of open files takes one minute, and one that's overwritten starts again"
+    with scenarios {
+  with_example_net(() => {
+    is_overwritten = each(false, true)
+    main_host().run_function(() => {
+      var files = List<io.File>()
+      for name, clock in Map.of_pairs([
+        ("d", "09:00"),
+        ("c", "09:15"),
+        ("b", "09:30"),
+        ("a", "09:45"),
+      ]) {
+        files.push(io.open_to_write("drop/{name}.sounding"))
+        files[files.size - 1].add(plain(clock, if name == "a" { "5.0" } else { "9.0" }))
+      }
+
+      process = start_watching()
+      wait(50s)
+      expect left_in_drop() == ".keep a.sounding b.sounding c.sounding d.sounding"
+      if is_overwritten {
+        files[2].write_at(0, plain("09:30", "8.0"))
+        wait(50s)
+        expect archived(accepted) == "c.sounding d.sounding"
+      }
+
+      wait(30s)
+      expect accepted_in_log(process) == "d c b a" and left_in_drop() == ".keep accepted"
+      stop(process)
+    })
+
+    expect rows()[9] == "3815 none 4250 0"
+  })
+}
+
 test "a file that can't be read holds up no others, and is set aside in the end" with scenarios {
   with_machine(() => {
     process = start_watching()
