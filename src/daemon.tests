@@ -49,6 +49,20 @@ test "a sounding that a listing missed isn't overtaken by a later one that it sa
   expect is_filed("a", "accepted") and is_filed("b", "accepted")
 }
 
+test "an open file's minute goes on while it waits for one that a listing missed" {
+  arrive_unreported("b", "09:15")
+  writer = io.open_to_write("drop/b.sounding")
+  var daemon = new_daemon()
+  daemon.handle_arrivals()
+  _ = tasks.sleep(1m)
+
+  arrive_unreported("a", "09:00")
+  Fs.list.answer_next(:ok(["b.sounding"]))
+  for _ in 0..2 { daemon.handle_arrivals() }
+  expect is_filed("a", "accepted") and is_filed("b", "accepted")
+  writer.close()
+}
+
 // The first read is of the plan, and then each look at the folder reads a and b.
 fn fail_to_read_a(times: Int, cause: system.FsError = :other) {
   arrive_unreported("a", "09:00")

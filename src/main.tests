@@ -872,6 +872,52 @@ test "a backlog of open files takes one minute, and one that's overwritten start
   })
 }
 
+// What a writer does with its file, in ticks of five seconds. It begins `gap` ticks after the last
+// one did, and may overwrite its MUF or close the file that long after it began.
+data Writer { gap: Ticks, overwrites: Ticks?, closes: Ticks? }
+type Ticks = Int where 0 <= it <= 11
+type Writers = List<Writer> where it.size <= 5
+
+test "each open file is taken when its own minute is over and the older ones have gone" (
+  writers: Writers,
+) with scenarios {
+  set_time_limit(120s)
+  with_machine(() => {
+    process = start_watching()
+    var begins = List<Int>(), due = List<Int>()
+    for writer in writers {
+      begin = (begins.last() else 0) + writer.gap
+      begins.push(begin)
+      due.push(max(begin + (writer.closes else (writer.overwrites else 0) + 12), due.last() else 0))
+    }
+
+    main_host().run_function(() => {
+      var files = Map<Int, io.File>()
+      for tick in 0..=(due.last() else 0) + 2 {
+        for index, writer in writers {
+          age = tick - begins[index]
+          if age == 0 { files[index] = io.open_to_write("drop/{index}.sounding") }
+          file = files.get(index) else continue
+          if age == 0 { file.add(plain("0{index}:00", "9.0")) }
+          if writer.overwrites == age { file.write_at(0, plain("0{index}:00", "8.0")) }
+          if writer.closes == age { _ = files.swap_remove(index) }
+        }
+
+        // The folder is listed every two ticks, whatever happens.
+        wait(1s)
+        for index, due_tick in due {
+          if tick < due_tick { expect not has(accepted, "{index}") }
+          if tick >= due_tick + 2 { expect has(accepted, "{index}") }
+        }
+
+        wait(4s)
+      }
+    })
+
+    stop(process)
+  })
+}
+
 test "a file that can't be read holds up no others, and is set aside in the end" with scenarios {
   with_machine(() => {
     process = start_watching()
