@@ -153,9 +153,10 @@ fn Daemon.handle_arrivals(edit self) {
   // Nothing goes ahead of a file that the rest of its listing has to wait for.
   claim before Daemon.handle(_, _) { Daemon.handle never returned :list_again }
 
-  arrivals = @folder.arrivals()
-  @patience.forget_all_but(Set.of(arrivals.map(arrival => copy arrival.name)))
-  for arrival in arrivals {
+  // Every file is noted before any is handled, so that its time behind others counts.
+  listing = @folder.arrivals()
+  @patience.note_all(listing.due + listing.deferred, Clock.monotonic())
+  for arrival in listing.due {
     invariant if Planner.consider called {
       is_as_last_left(@planner)
     } else {
@@ -234,7 +235,7 @@ fn Daemon.handle(edit self, arrival: Arrival) -> NextStep {
 }
 
 // Whether its writer is done with the file, or has been waited for long enough.
-fn Daemon.is_ready(edit self, arrival: Arrival) -> Bool {
+fn Daemon.is_ready(self, arrival: Arrival) -> Bool {
   has_stalled = @patience.has_run_out(arrival, Clock.monotonic())
   is_open = @folder.is_known_to_be_open(arrival)
 

@@ -88,6 +88,20 @@ test "nor does one that comes just as the earlier one is held" {
   expect is_filed("a", "accepted") and is_filed("b", "accepted")
 }
 
+test "a passing one doesn't cost a sounding that has been waiting for a minute" {
+  arrive_unreported("a", "09:00")
+  writer = io.open_to_write("drop/a.sounding")
+  var daemon = new_daemon()
+  daemon.handle_arrivals()
+  _ = tasks.sleep(1m)
+
+  // Once it's closed, it mustn't be taken for unreadable. While it's open, its minute goes on.
+  if each(false, true) { writer.close() }
+  for _ in 0..2 { Fs.read.answer_next(:failed(:other)) }
+  for _ in 0..3 { daemon.handle_arrivals() }
+  expect is_filed("a", "accepted")
+}
+
 test "a lasting one holds up the others for only a minute" {
   fail_to_read_a(7)
   Fs.read.answer_next(:failed(:other))  // It's read once more when it's held.
@@ -130,7 +144,7 @@ test "nor does one that changes as it's read" {
 fn handle_after(change: fn()) {
   arrive_unreported("a", "09:00")
   var daemon = new_daemon()
-  listed = daemon.folder.arrivals().remove(0)
+  listed = daemon.folder.arrivals().due[0]
   change()
   expect daemon.handle(listed) == :list_again
   expect daemon.planner.current is none and not io.exists("plan")

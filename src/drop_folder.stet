@@ -32,6 +32,11 @@ pub data Arrival { name: Text, stat: io.Stat, contents: Contents, opening: Sound
 
 pub type Contents = sounding(Sounding) | malformed(Malformed) | unreadable(system.FsError)
 
+// The files that are waiting. Those that are `due` are in turn, whatever their names, so that a
+// backlog is judged as it would have been when it arrived. The rest have to wait for the next
+// listing.
+pub data Listing { due: List<Arrival>, deferred: List<Arrival> }
+
 // A file that was read where the sounder can't replace it. Only such a file can be filed.
 pub type Held { pub readonly file: Arrival }
   claim @file.name.starts_with(held_prefix)
@@ -101,21 +106,20 @@ fn was_held_whole(name: Str) -> Bool {
   name.starts_with(held_prefix) and not name.starts_with(unusable_prefix)
 }
 
-// Reads the files that are waiting. They're returned in turn, whatever their names, so that a
-// backlog is judged as it would have been when it arrived.
-pub fn DropFolder.arrivals(self) -> List<Arrival> {
+// Reads the files that are waiting.
+pub fn DropFolder.arrivals(self) -> Listing {
   names = @sounding_names()
-  var found = names.filter_map(name => @look_at(name))
+  var due = names.filter_map(name => @look_at(name))
+  due.sort_by(arrival => arrival.turn())
 
   // A listing takes time, and can miss one new file and yet see a later one. A second listing has
   // all that came before those were read. Whatever should follow one that was missed has to wait.
   listed = Set.of(names)
   missed = @sounding_names().filter(name => not listed.has(name)).filter_map(name => @look_at(name))
   turns = missed.filter(late => late.may_hold_a_sounding()).map(late => late.turn())
-  if turns.min() is some(first) { found.retain(arrival => arrival.turn() <= first) }
-
-  found.sort_by(arrival => arrival.turn())
-  found
+  first = turns.min() else Int.max_value()
+  later = due.split_off(due.count(arrival => arrival.turn() <= first))
+  Listing { due, deferred: missed + later }
 }
 
 fn DropFolder.sounding_names(self) -> List<Text> {

@@ -13,11 +13,11 @@ fn arrive(name: Str, clock: Str = "09:00") {
 fn folder() -> DropFolder { DropFolder.new("drop") }
 
 fn waiting() -> Text {
-  folder().arrivals().map(arrival => copy arrival.name).join(" ")
+  folder().arrivals().due.map(arrival => copy arrival.name).join(" ")
 }
 
 fn hold_first() -> Held {
-  folder().hold(folder().arrivals()[0]) else panic("it hasn't changed")
+  folder().hold(folder().arrivals().due[0]) else panic("it hasn't changed")
 }
 
 test "soundings come in the order that they were taken" {
@@ -39,7 +39,7 @@ test "a file that can't be read is listed with the cause" {
   arrive("a.sounding")
   io.save("drop/b.sounding", List.filled(max_file_bytes + 1, u8('\n')))
   Fs.read.answer_next(:failed(:denied))
-  expect folder().arrivals().map(arrival => arrival.contents)
+  expect folder().arrivals().due.map(arrival => arrival.contents)
     == [:unreadable(:denied), :unreadable(:too_large)]
 }
 
@@ -48,7 +48,7 @@ test "a file may have 1 MiB, and no more" {
   text = io.read_text("drop/a.sounding")
   io.save("drop/a.sounding", text.pad_end(1_048_576, '\n'))
   io.save("drop/b.sounding", text.pad_end(1_048_577, '\n'))
-  expect folder().arrivals().map(arrival => arrival.contents)
+  expect folder().arrivals().due.map(arrival => arrival.contents)
     == [:unreadable(:too_large), :sounding(sounding.parse(text))]
 }
 
@@ -74,7 +74,7 @@ test "a file is set aside next to its reason, however long its name" {
 
 test "a file that was replaced after it was read stays for its own turn" {
   arrive("a.sounding")
-  first = folder().arrivals().remove(0)
+  first = folder().arrivals().due[0]
   arrive("a.sounding", "09:15")
   expect folder().hold(first) is none
 
@@ -84,14 +84,14 @@ test "a file that was replaced after it was read stays for its own turn" {
 
 test "a replacement is noticed even if it has the same stat" {
   arrive("a.sounding")
-  first = folder().arrivals().remove(0)
+  first = folder().arrivals().due[0]
   arrive("a.sounding", "09:15")
-  expect folder().hold(Arrival { ..first, stat: folder().arrivals()[0].stat }) is none
+  expect folder().hold(Arrival { ..first, stat: folder().arrivals().due[0].stat }) is none
 }
 
 test "a file that was withdrawn after it was read isn't held" {
   arrive("a.sounding")
-  first = folder().arrivals().remove(0)
+  first = folder().arrivals().due[0]
   io.remove("drop/a.sounding")
   expect folder().hold(first) is none and waiting() == ""
 }
@@ -99,7 +99,7 @@ test "a file that was withdrawn after it was read isn't held" {
 test "a held file is replaced neither by the sounder nor by the next one that's held" {
   for clock in ["09:00", "09:15"] {
     arrive("a.sounding", clock)
-    expect folder().hold(folder().arrivals().last() else panic("it's there")) is not none
+    expect folder().hold(folder().arrivals().due.last() else panic("it's there")) is not none
   }
 
   arrive("a.sounding", "09:30")
@@ -139,7 +139,7 @@ test "a file counts as held for its sounding only if it was whole then" {
   arrive("a.sounding")
   text = io.read_text("drop/a.sounding")
   writer = io.open_to_write("drop/a.sounding")
-  expect folder().arrivals()[0].held_for(sounding.parse(text)) is none
+  expect folder().arrivals().due[0].held_for(sounding.parse(text)) is none
 
   writer.add("hmF2 2")
   expect hold_first().file.held_for(sounding.parse(text)) is none

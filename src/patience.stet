@@ -1,50 +1,72 @@
 // Tells a file that's still being written from one that its writer has given up on. A close doesn't
 // settle that, since a script may append a line at a time.
 import ./drop_folder { Arrival }
+import ./sounding { Sounding }
 
 // How long a file may make no progress.
 const allowed_pause = 1m
 
-data Sighting { file: Arrival, since: MonotonicTime }
+// A file has two clocks, since lines that follow a whole sounding don't count as progress. If they
+// did, they could put off its plan for good.
+data Sighting {
+  file: Arrival,
+  found: Sounding?,
+  found_since: MonotonicTime,  // since when it has had that same sounding
+  stuck_since: MonotonicTime,  // since when it has been of no use, and unchanged
+}
 
 pub type Patience { sightings: Map<Text, Sighting> = Map() }
 
 pub fn Patience.new() -> Patience { Patience {} }
 
-// Notes how far the file has got, and returns whether it has got no further for too long.
-pub fn Patience.has_run_out(edit self, file: Arrival, now: MonotonicTime) -> Bool {
-  // A sounding's wait runs out just when that same sounding has been seen for a minute.
-  claim if file.contents is :sounding(_) {
-    result
-      == ((old @sightings).get(file.name) is some(seen)
-        and seen.file.contents == file.contents
-        and now - seen.since >= 60s)
-  }
+// Notes how far each file has got, and forgets any others.
+pub fn Patience.note_all(edit self, files: [Arrival], now: MonotonicTime) {
+  for file in files { @note(file, now) }
+  names = Set.of(files.map(file => copy file.name))
+  @sightings.retain((name, _) => names.has(name))
+}
 
-  // Its minute starts again whenever anything else was seen last, and only then.
-  claim if file.contents is :sounding(_) {
+fn Patience.note(edit self, file: Arrival, now: MonotonicTime) {
+  // A sounding's minute starts again whenever anything else was found last, and only then.
+  claim if file.contents is :sounding(whole) {
     @sightings.get(file.name) is some(noted)
-      and noted.file.contents == file.contents
-      and if (old @sightings).get(file.name) is some(seen) and seen.file.contents == file.contents {
-        noted.since == seen.since
+      and noted.found == whole
+      and if (old @sightings).get(file.name) is some(seen) and seen.found == whole {
+        noted.found_since == seen.found_since
       } else {
-        noted.since == now
+        noted.found_since == now
       }
   }
 
-  if @sightings.get(file.name) is some(seen) and not has_progressed(seen.file, file) {
-    return now - seen.since >= allowed_pause
+  found = if file.contents is :sounding(whole) { whole } else { none }
+  var next = Sighting { file, found, found_since: now, stuck_since: now }
+  if @sightings.get(file.name) is some(seen) {
+    // A read that fails says nothing against what's in a file that hasn't changed.
+    is_unchanged = file.stat == seen.file.stat
+    if is_unchanged and file.contents is :unreadable(_) { next.found = seen.found }
+    if next.found == seen.found { next.found_since = seen.found_since }
+    if is_unchanged and seen.file.contents is not :sounding(_) {
+      next.stuck_since = seen.stuck_since
+    }
   }
 
-  @sightings[file.name] = Sighting { file, since: now }
-  false
+  @sightings[file.name] = next
 }
 
-// Lines that follow a whole sounding don't count, or they could put off its plan for good.
-fn has_progressed(was: Arrival, now: Arrival) -> Bool {
-  if now.contents is :sounding(_) { now.contents != was.contents } else { now.stat != was.stat }
-}
+// Whether a file that has just been noted has got no further for too long.
+pub fn Patience.has_run_out(self, file: Arrival, now: MonotonicTime) -> Bool {
+  // A sounding's wait runs out just when that same sounding has been seen for a minute.
+  claim if file.contents is :sounding(whole) {
+    result
+      == (@sightings.get(file.name) is some(seen)
+        and seen.found == whole
+        and now - seen.found_since >= 60s)
+  }
 
-pub fn Patience.forget_all_but(edit self, names: Set<Text>) {
-  @sightings.retain((name, _) => names.has(name))
+  seen = @sightings.get(file.name) else return false
+  if file.contents is :sounding(whole) {
+    seen.found == whole and now - seen.found_since >= allowed_pause
+  } else {
+    now - seen.stuck_since >= allowed_pause
+  }
 }
