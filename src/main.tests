@@ -831,6 +831,33 @@ test "so it is if that line is finished later, with another sounding waiting" wi
   })
 }
 
+// The disk is slow and the lines are fewer than in slow/open_files.py, which does this in real
+// time.
+test "an open file that grows faster than it can be moved is taken after a minute" with scenarios {
+  set_time_limit(120s)
+  with_example_net(() => {
+    process = start_watching()
+    set_disk_fault(:slow(300ms))
+    main_host().run_function(() => {
+      file = io.open_to_write("drop/a.sounding", durable: false)
+      file.add(plain("09:00", "9.0"))
+      for tick in 1..=320 {
+        wait(250ms)
+        file.add("h\n")
+        if tick == 20 {
+          io.save("drop/b.sounding", plain("09:15", "5.0"), durable: false)
+        }
+
+        if tick == 200 { expect left_in_drop() == ".keep a.sounding b.sounding" }
+      }
+
+      expect archived(accepted) == "a.sounding b.sounding" and rows()[9] == "3815 none 4250 0"
+    })
+
+    stop(process)
+  })
+}
+
 fn accepted_in_log(process: HostProcess) -> Text {
   log = process.stderr()
   log.lines()

@@ -1,0 +1,80 @@
+#!/usr/bin/env python3
+"""Gives the built program files that are never closed, in real time, which takes about 70 seconds.
+
+Run it from the project's top, after `stet build`.
+"""
+import concurrent.futures
+import contextlib
+import os
+import pathlib
+import subprocess
+import tempfile
+import time
+
+PROGRAM = os.path.abspath(os.environ.get("PROGRAM", "tmp/main"))
+CONFIG = os.path.abspath("example/net.json")
+
+
+def sounding(clock, muf):
+    return f"time 2026-10-07T{clock}:00Z\nfoE none\nfoF2 3.0\nMUF {muf}\n".encode()
+
+
+@contextlib.contextmanager
+def replanner(top):
+    options = ["--config", CONFIG, "--drop", "drop", "--plan-folder", ".", "--plan", "plan.txt"]
+    with (top / "log").open("w") as log:
+        program = subprocess.Popen([PROGRAM, *options], cwd=top, stderr=log)
+    try:
+        yield
+    finally:
+        program.terminate()
+    assert program.wait() == 0
+
+
+def expect_one_minute(top, count, meanwhile):
+    """Calls `meanwhile` about every millisecond until the files are accepted, and returns how long that took."""
+    began = time.monotonic()
+    while len(list(top.glob("drop/accepted/*/*"))) < count:
+        elapsed = time.monotonic() - began
+        assert elapsed < 80, "the files are still waiting"
+        assert elapsed > 59 or not (top / "drop/accepted").exists(), "an open file was taken early"
+        meanwhile(elapsed)
+        time.sleep(0.001)
+
+    row = (top / "plan.txt").read_text().splitlines()[17]
+    assert row.split() == ["09-10", "3815", "none", "4250", "0"], row
+    return time.monotonic() - began
+
+
+def growing_file(top):
+    with (top / "drop/a.sounding").open("wb", buffering=0) as file, replanner(top):
+        file.write(sounding("09:00", 9.0))
+        unsent = [sounding("09:15", 5.0)]
+
+        def write(elapsed):
+            file.write(b"h\n")
+            if elapsed > 5 and unsent:
+                (top / "drop/b.sounding").write_bytes(unsent.pop())
+
+        return expect_one_minute(top, 2, write)
+
+
+def backlog(top):
+    with contextlib.ExitStack() as files:
+        for clock, muf in [("09:00", 9.0), ("09:15", 9.0), ("09:30", 9.0), ("09:45", 5.0)]:
+            file = files.enter_context((top / f"drop/{clock}.sounding").open("wb", buffering=0))
+            file.write(sounding(clock, muf))
+        with replanner(top):
+            return expect_one_minute(top, 4, lambda _: None)
+
+
+def run(case):
+    with tempfile.TemporaryDirectory() as folder:
+        top = pathlib.Path(folder)
+        (top / "drop").mkdir()
+        return f"{case.__name__}: {case(top):.1f} s"
+
+
+with concurrent.futures.ThreadPoolExecutor() as pool:
+    for outcome in pool.map(run, [backlog, growing_file]):
+        print(outcome)
