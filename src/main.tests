@@ -858,6 +858,58 @@ test "an open file that grows faster than it can be moved is taken after a minut
   })
 }
 
+test "no verdict is put off by further lines, however they're added" with scenarios {
+  set_time_limit(120s)
+  with_machine(() => {
+    process = start_watching()
+    set_disk_fault(:slow(300ms))
+    (muf, folder) = each(("9.0", accepted), ("90", rejected), ("-", rejected))
+
+    // A file that's open and has no sounding is never taken.
+    stays_open = muf != "-" and each(false, true)
+    main_host().run_function(() => {
+      var kept = List<io.File>()
+      file = io.open_to_write("drop/a.sounding", durable: false)
+      file.add(plain("09:00", muf))
+      if stays_open { kept.push(file) } else { file.close() }
+      io.save("drop/b.sounding", plain("09:15", "5.0"), durable: false)
+      for _ in 0..if stays_open { 320 } else { 80 } {
+        wait(250ms)
+        path = waiting_path("a") else continue
+        io.open_to_write(system.any_path(path), durable: false).add("h\n")
+      }
+
+      expect has(folder, "a") and has(accepted, "b")
+    })
+
+    stop(process)
+  })
+}
+
+test "no further line starts an open file's minute again, at whatever instant it comes"
+    with scenarios {
+  set_time_limit(120s)
+  with_machine(() => {
+    process = start_watching()
+    (muf, folder) = each(("9.0", accepted), ("90", rejected))
+    (first_part, rest) = each(("h\n", ""), ("hmF2 2", "50\n"))
+    main_host().run_function(() => {
+      file = io.open_to_write("drop/a.sounding")
+      file.add(plain("09:00", muf))
+      wait(59s)
+      operation = each(1..=100)
+      (_, added) =
+        sim.pause_at_file_operation(operation, 1s, () => wait(2s), _ => file.add(first_part))
+      if operation == 100 { expect added is none }  // So no operation was left out.
+      file.add(rest)
+      wait(1s)
+      expect has(folder, "a")
+    })
+
+    stop(process)
+  })
+}
+
 fn accepted_in_log(process: HostProcess) -> Text {
   log = process.stderr()
   log.lines()
