@@ -70,9 +70,10 @@
 - An exact copy of the last accepted sounding goes to `accepted/`, and changes nothing.
 - A file that's incomplete or unreadable is set aside once it has been unchanged for a minute, unless
   it's known to be open for writing. Other soundings don't wait for it, except after a disk error.
-- Later soundings do wait for a whole one that's open, or that changes before it's filed.
-- A file's minute begins when it's first seen as it is, even if it's behind others. A restart begins it
-  again.
+- Later soundings do wait for a whole one that's open, or whose sounding changes before it's filed.
+- An open file's minute begins when its sounding is first seen, even if it's behind others. A restart
+  begins it again, and further lines don't. But while it ends in half a line, it's cut off: it isn't
+  taken, and a later sounding may overtake it.
 - A file that's judged again, after a crash or a change, is logged again.
 - A file over 1 MiB counts as unreadable.
 - A file is renamed to `.replanner-held.NUMBER.NAME` just before it's judged, where NUMBER begins

@@ -116,9 +116,9 @@ The sounder may use one name every time, and each file still gets its own verdic
 that it overwrites before this program has taken it is gone, so use a new name for each if you can.
 
 A file that its writer has open is left until it's closed, or for about a minute once it has a whole
-sounding, counting any time that it waits behind others. That a file is open can't always be seen, as
-on a network share, so the safe way is to write each file under another name, and then rename it to a
-name that's new.
+sounding, however many lines follow, and counting any time that it waits behind others. That a file is
+open can't always be seen, as on a network share, so the safe way is to write each file under another
+name, and then rename it to a name that's new.
 
 A sounding that comes after a newer one was accepted is rejected, so stop the program while you copy
 in a backlog.

@@ -44,6 +44,8 @@ pub type Held { pub readonly file: Arrival }
 // The name that the sounder gave it.
 pub fn Held.name(self) -> Str { name_before_hold(@file.name) else @file.name }
 
+pub fn Arrival.is_held(self) -> Bool { name_before_hold(@name) is not none }
+
 // Returns the file if it was held for this sounding, and has at most been added to since.
 pub fn Arrival.held_for(self, accepted: Sounding) -> Held? {
   if was_held_whole(@name) and @opening == accepted { Held { file: self } } else { none }
@@ -66,6 +68,14 @@ pub fn Arrival.may_hold_a_sounding(self) -> Bool {
     :malformed(_) => false
     :unreadable(cause) => cause is not :denied | :too_large | :changed
   }
+}
+
+// Whether it's the same file, with the same things to judge. Lines that are skipped don't count, or
+// a writer could keep a file from ever being filed. But any change may be mending an unfinished
+// one.
+fn Arrival.reads_as(self, earlier: Arrival) -> Bool {
+  @contents == earlier.contents
+    and if @may_be_unfinished() { @stat == earlier.stat } else { @stat.is_same_file(earlier.stat) }
 }
 
 // Older soundings have earlier turns, and files with no sounding are ahead of them all.
@@ -159,17 +169,16 @@ fn DropFolder.read(self, name: Str, stat: io.Stat) -> Arrival {
   Arrival { name, stat, contents: :sounding(whole), opening: whole }
 }
 
-// Whether the file is still the one that was read. The sounder may reuse a name.
-pub fn DropFolder.still_has(self, arrival: Arrival) -> Bool {
-  io.stat_no_follow(@path_of(arrival.name)) == arrival.stat
+// Returns the file as it is now, or none if it has gone. The sounder may reuse a name.
+fn DropFolder.look_again(self, arrival: Arrival) -> Arrival? {
+  if io.stat_no_follow(@path_of(arrival.name)) == arrival.stat { return arrival }
+  again = try @look_at(arrival.name)
+  if again.stat.is_same_file(arrival.stat) { again } else { none }
 }
 
-// Like `still_has`, but anything may have been added after its sounding.
-fn DropFolder.still_begins_as(self, arrival: Arrival) -> Bool {
-  @still_has(arrival)
-    or (@look_at(arrival.name) is some(again)
-      and again.stat.is_same_file(arrival.stat)
-      and again.opening == arrival.opening)
+// Whether the file is still the one that was read, and would get the same verdict.
+pub fn DropFolder.still_has(self, arrival: Arrival) -> Bool {
+  @look_again(arrival) is some(again) and again.reads_as(arrival)
 }
 
 // Whether a program has the file open for writing. Linux only tells that to its owner and to root.
@@ -177,8 +186,8 @@ pub fn DropFolder.is_known_to_be_open(self, arrival: Arrival) -> Bool {
   io.is_open_for_writing(@path_of(arrival.name)) == true
 }
 
-// Returns none if the file has gone, or isn't as it was read. Whatever had its name is then held in
-// its place, and is in the next listing.
+// Returns none if the file has gone, or doesn't read as it did. Whatever had its name is then held
+// in its place, and is in the next listing.
 pub fn DropFolder.hold(self, arrival: Arrival) -> Held? {
   // The contents that are handed on were read under the name that the file now has.
   claim if succeeds and result is some(held) {
@@ -211,7 +220,7 @@ pub fn DropFolder.hold(self, arrival: Arrival) -> Held? {
 
   // A replacement can have the same stat, if it came within a tick of the disk's clock.
   file = try @look_at(name)
-  if file.stat == arrival.stat and file.contents == arrival.contents { Held { file } } else { none }
+  if file.reads_as(arrival) { Held { file } } else { none }
 }
 
 fn DropFolder.free_held_name(self, name: Str, is_whole: Bool) -> Text {
@@ -230,7 +239,8 @@ pub fn DropFolder.keep(self, held: Held, today: time.Date) -> Bool {
   folder: Path = "{@path_of("accepted")}/{today}"
   io.make_folders(folder)
   name = name_in(folder, held)
-  @still_begins_as(held.file) and @move(held.file, "{folder}/{name}")
+  again = @look_again(held.file) else return false
+  again.opening == held.file.opening and @move(held.file, "{folder}/{name}")
 }
 
 // Returns false if the file has gone or changed, so that the reason is no longer about it.

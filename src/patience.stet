@@ -11,7 +11,7 @@ const allowed_pause = 1m
 data Sighting {
   file: Arrival,
   found: Sounding?,
-  found_since: MonotonicTime,  // since when it has had that same sounding
+  found_since: MonotonicTime,  // since when it has begun with that same sounding
   stuck_since: MonotonicTime,  // since when it has been of no use, and unchanged
 }
 
@@ -28,22 +28,24 @@ pub fn Patience.note_all(edit self, files: [Arrival], now: MonotonicTime) {
 
 fn Patience.note(edit self, file: Arrival, now: MonotonicTime) {
   // A sounding's minute starts again whenever anything else was found last, and only then.
-  claim if file.contents is :sounding(whole) {
+  claim if file.opening is some(whole) {
     @sightings.get(file.name) is some(noted)
       and noted.found == whole
-      and if (old @sightings).get(file.name) is some(seen) and seen.found == whole {
+      and if old @last_seen(file) is some(seen) and seen.found == whole {
         noted.found_since == seen.found_since
       } else {
         noted.found_since == now
       }
   }
 
-  found = if file.contents is :sounding(whole) { whole } else { none }
-  var next = Sighting { file, found, found_since: now, stuck_since: now }
-  if @sightings.get(file.name) is some(seen) {
+  var next = Sighting { file, found: file.opening, found_since: now, stuck_since: now }
+  if @last_seen(file) is some(seen) {
     // A read that fails says nothing against what's in a file that hasn't changed.
     is_unchanged = file.stat == seen.file.stat
-    if is_unchanged and file.contents is :unreadable(_) { next.found = seen.found }
+    if is_unchanged and file.contents is :unreadable(_) {
+      next.found = file.opening else seen.found
+    }
+
     if next.found == seen.found { next.found_since = seen.found_since }
     if is_unchanged and seen.file.contents is not :sounding(_) {
       next.stuck_since = seen.stuck_since
@@ -51,6 +53,16 @@ fn Patience.note(edit self, file: Arrival, now: MonotonicTime) {
   }
 
   @sightings[file.name] = next
+}
+
+// A file gets a new name when it's held, and that mustn't start its minute again.
+fn Patience.last_seen(self, file: Arrival) -> Sighting? {
+  if not file.is_held() { return @sightings.get(file.name) }
+  for _, seen in @sightings {
+    if seen.file.stat.is_same_file(file.stat) { return seen }
+  }
+
+  none
 }
 
 // Whether a file that has just been noted has got no further for too long.
