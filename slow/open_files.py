@@ -32,7 +32,7 @@ def replanner(top):
 
 
 def expect_one_minute(top, count, meanwhile):
-    """Calls `meanwhile` about every millisecond until the files are accepted, and returns how long that took."""
+    """Calls `meanwhile` about every millisecond until the files are accepted."""
     began = time.monotonic()
     while len(list(top.glob("drop/accepted/*/*"))) < count:
         elapsed = time.monotonic() - began
@@ -43,7 +43,6 @@ def expect_one_minute(top, count, meanwhile):
 
     row = (top / "plan.txt").read_text().splitlines()[17]
     assert row.split() == ["09-10", "3815", "none", "4250", "0"], row
-    return time.monotonic() - began
 
 
 def growing_file(top):
@@ -56,7 +55,7 @@ def growing_file(top):
             if elapsed > 5 and unsent:
                 (top / "drop/b.sounding").write_bytes(unsent.pop())
 
-        return expect_one_minute(top, 2, write)
+        expect_one_minute(top, 2, write)
 
 
 def backlog(top):
@@ -65,16 +64,30 @@ def backlog(top):
             file = files.enter_context((top / f"drop/{clock}.sounding").open("wb", buffering=0))
             file.write(sounding(clock, muf))
         with replanner(top):
-            return expect_one_minute(top, 4, lambda _: None)
+            expect_one_minute(top, 4, lambda _: None)
+
+
+def long_lines(top):
+    """A line that crosses a page can be read in part, though it's written at one stroke."""
+    for _ in range(20):
+        (top / "drop/b.sounding").write_bytes(sounding("09:15", 5.0))
+        (top / "drop/a.sounding").write_bytes(sounding("09:00", 9.0))
+        with (top / "drop/a.sounding").open("ab", buffering=0) as file, replanner(top):
+            for _ in range(9000):
+                file.write(b"h" * 100 + b"\n")
+                time.sleep(0.0001)
+            assert (top / "drop/b.sounding").exists(), "a later sounding overtook an open one"
 
 
 def run(case):
     with tempfile.TemporaryDirectory() as folder:
         top = pathlib.Path(folder)
         (top / "drop").mkdir()
-        return f"{case.__name__}: {case(top):.1f} s"
+        began = time.monotonic()
+        case(top)
+        return f"{case.__name__}: {time.monotonic() - began:.1f} s"
 
 
 with concurrent.futures.ThreadPoolExecutor() as pool:
-    for outcome in pool.map(run, [backlog, growing_file]):
+    for outcome in pool.map(run, [long_lines, backlog, growing_file]):
         print(outcome)

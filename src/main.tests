@@ -910,6 +910,38 @@ test "no further line starts an open file's minute again, at whatever instant it
   })
 }
 
+// Linux can show part of a single write, so any writer may be seen in the middle of a line.
+test "a sounding keeps its turn while a line is being added, but not once it's left cut off"
+    with scenarios {
+  with_machine(() => {
+    (is_finished, start, pause) = (each(false, true), each(1s, 55s, 59s), each(1ms, 400ms))
+    main_host().run_function(() => {
+      file = io.open_to_write("drop/a.sounding")
+      file.add(plain("09:00", "9.0"))
+      io.save("drop/b.sounding", plain("09:15", "5.0"))
+      process = start_watching()
+      wait(start)
+      for _ in 0..20 {
+        file.add("hmF2 2")
+        wait(pause)
+        if not is_finished { break }
+        file.add("50\n")
+        wait(100ms)
+      }
+
+      wait(1s)
+      if is_finished {
+        wait(70s)
+        expect accepted_in_log(process) == "a b"
+      } else {
+        expect accepted_in_log(process) == "b" and has("drop", "a")
+      }
+
+      stop(process)
+    })
+  })
+}
+
 fn accepted_in_log(process: HostProcess) -> Text {
   log = process.stderr()
   log.lines()
