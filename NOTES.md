@@ -72,8 +72,9 @@
   it's known to be open for writing. Other soundings don't wait for it, except after a disk error.
 - Later soundings do wait for a whole one that's open, or whose sounding changes before it's filed.
 - An open file's minute begins when its sounding is first seen, even if it's behind others. A restart
-  begins it again, and further lines don't. But while it ends in half a line, it's cut off: it isn't
-  taken, and a later sounding may overtake it.
+  begins it again, and further lines don't. It isn't taken while it ends in half a line.
+- Others wait half a second for the rest of a line that follows a whole sounding. After that the file
+  counts as incomplete, and a later sounding may overtake it.
 - A file that's judged again, after a crash or a change, is logged again.
 - A file over 1 MiB counts as unreadable.
 - A file is renamed to `.replanner-held.NUMBER.NAME` just before it's judged, where NUMBER begins

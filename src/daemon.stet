@@ -139,8 +139,8 @@ pub fn run(net: Config, folder: DropFolder, take lock: PlanLock) {
       fail FolderGone {}
     }
 
-    daemon.handle_arrivals()
-    changes = tasks.limit_waits(poll_interval, () => watch.next_skipping(is_ignored)) else continue
+    pause = if daemon.handle_arrivals() is :list_soon { patience.line_pause } else { poll_interval }
+    changes = tasks.limit_waits(pause, () => watch.next_skipping(is_ignored)) else continue
     if changes.any(change => change.kind is :watch_ended) { fail FolderGone {} }
   }
 }
@@ -149,9 +149,9 @@ fn is_ignored(name: [u8], is_folder: Bool) -> Bool {
   is_folder or not drop_folder.is_sounding_name(system.decode_file_name(name))
 }
 
-fn Daemon.handle_arrivals(edit self) {
+fn Daemon.handle_arrivals(edit self) -> NextStep {
   // Nothing goes ahead of a file that the rest of its listing has to wait for.
-  claim before Daemon.handle(_, _) { Daemon.handle never returned :list_again }
+  claim before Daemon.handle(_, _) { Daemon.handle never returned :list_again | :list_soon }
 
   // Every file is noted before any is handled, so that its time behind others counts.
   listing = @folder.arrivals()
@@ -169,14 +169,17 @@ fn Daemon.handle_arrivals(edit self) {
       identical(@planner, old @planner)
     }
 
-    if tasks.is_canceled() { return }
-    if tasks.uncanceled(forever, () => @handle(arrival)) is :list_again { return }
+    if tasks.is_canceled() { return :list_again }
+    next_step = tasks.uncanceled(forever, () => @handle(arrival))
+    if next_step is not :go_on { return next_step }
   }
+
+  :go_on
 }
 
 // What to do about the rest of a listing. They wait for the next one if a file that may be the
-// oldest sounding is still to be read or filed.
-type NextStep = go_on | list_again
+// oldest sounding is still to be read or filed, and that comes soon if the file may be in mid-line.
+type NextStep = go_on | list_again | list_soon
 
 fn Daemon.handle(edit self, arrival: Arrival) -> NextStep {
   // A file that has changed since the listing keeps its name, and so does one that may yet be
@@ -220,6 +223,7 @@ fn Daemon.handle(edit self, arrival: Arrival) -> NextStep {
     return if @keep_repeat(resumed) { :go_on } else { :list_again }
   }
 
+  if @patience.is_mid_line(arrival) { return :list_soon }
   if not (@is_ready(arrival) and @folder.still_has(arrival)) {
     return if arrival.may_hold_a_sounding() { :list_again } else { :go_on }
   }

@@ -45,7 +45,7 @@ test "a sounding that a listing missed isn't overtaken by a later one that it sa
   arrive_unreported("b", "09:15")
   Fs.list.answer_next(:ok(["b.sounding"]))
   var daemon = new_daemon()
-  for _ in 0..2 { daemon.handle_arrivals() }
+  for _ in 0..2 { _ = daemon.handle_arrivals() }
   expect is_filed("a", "accepted") and is_filed("b", "accepted")
 }
 
@@ -53,12 +53,12 @@ test "an open file's minute goes on while it waits for one that a listing missed
   arrive_unreported("b", "09:15")
   writer = io.open_to_write("drop/b.sounding")
   var daemon = new_daemon()
-  daemon.handle_arrivals()
+  _ = daemon.handle_arrivals()
   _ = tasks.sleep(1m)
 
   arrive_unreported("a", "09:00")
   Fs.list.answer_next(:ok(["b.sounding"]))
-  for _ in 0..2 { daemon.handle_arrivals() }
+  for _ in 0..2 { _ = daemon.handle_arrivals() }
   expect is_filed("a", "accepted") and is_filed("b", "accepted")
   writer.close()
 }
@@ -92,13 +92,13 @@ test "a passing one doesn't cost a sounding that has been waiting for a minute" 
   arrive_unreported("a", "09:00")
   writer = io.open_to_write("drop/a.sounding")
   var daemon = new_daemon()
-  daemon.handle_arrivals()
+  _ = daemon.handle_arrivals()
   _ = tasks.sleep(1m)
 
   // Once it's closed, it mustn't be taken for unreadable. While it's open, its minute goes on.
   if each(false, true) { writer.close() }
   for _ in 0..2 { Fs.read.answer_next(:failed(:other)) }
-  for _ in 0..3 { daemon.handle_arrivals() }
+  for _ in 0..3 { _ = daemon.handle_arrivals() }
   expect is_filed("a", "accepted")
 }
 
@@ -136,7 +136,7 @@ test "nor does one that changes as it's read" {
   arrive_unreported("b", "09:15")
   Fs.read.answer_next(:failed(:changed))
   var daemon = new_daemon()
-  daemon.handle_arrivals()
+  _ = daemon.handle_arrivals()
   expect Fs.files.has("drop/a.sounding") and is_filed("b", "accepted")
 }
 

@@ -6,13 +6,19 @@ import ./sounding { Sounding }
 // How long a file may make no progress.
 const allowed_pause = 1m
 
-// A file has two clocks, since lines that follow a whole sounding don't count as progress. If they
-// did, they could put off its plan for good.
+// How long a line after a whole sounding may take to arrive. Linux can show part of even a single
+// write, so a file that's seen to be cut off just once may be nothing of the kind.
+pub const line_pause = 500ms
+
+// Lines that follow a whole sounding don't count as progress, or they could put off its plan for
+// good. So the sounding has a clock of its own.
 data Sighting {
   file: Arrival,
+  at: MonotonicTime,
   found: Sounding?,
   found_since: MonotonicTime,  // since when it has begun with that same sounding
   stuck_since: MonotonicTime,  // since when it has been of no use, and unchanged
+  cut_since: MonotonicTime?,   // since when it has ended in part of a further line
 }
 
 pub type Patience { sightings: Map<Text, Sighting> = Map() }
@@ -38,8 +44,21 @@ fn Patience.note(edit self, file: Arrival, now: MonotonicTime) {
       }
   }
 
-  var next = Sighting { file, found: file.opening, found_since: now, stuck_since: now }
-  if @last_seen(file) is some(seen) {
+  var next = Sighting {
+    file,
+    at: now,
+    found: file.opening,
+    found_since: now,
+    stuck_since: now,
+    cut_since: none,
+  }
+
+  last = @last_seen(file)
+  if file.opening is not none and file.contents is :malformed(:cut_off) {
+    next.cut_since = last?.cut_since else now
+  }
+
+  if last is some(seen) {
     // A read that fails says nothing against what's in a file that hasn't changed.
     is_unchanged = file.stat == seen.file.stat
     if is_unchanged and file.contents is :unreadable(_) {
@@ -81,4 +100,11 @@ pub fn Patience.has_run_out(self, file: Arrival, now: MonotonicTime) -> Bool {
   } else {
     now - seen.stuck_since >= allowed_pause
   }
+}
+
+// Whether the file had only just been cut off when it was noted, and may be whole again by now.
+pub fn Patience.is_mid_line(self, file: Arrival) -> Bool {
+  @sightings.get(file.name) is some(seen)
+    and seen.cut_since is some(since)
+    and seen.at - since < line_pause
 }
