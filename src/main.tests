@@ -584,10 +584,42 @@ test "a check-in moves while its channel is above the working limit" with scenar
     send_a()
     expect rows()[19] == "5330.5 3815 7650 0 scheduled"
     send("10-07T09:15:00", "5.0")
-    expect rows()[19] == "3815 1995 4250 0"
+    expect rows()[19] == "3815 1995 4250 0 moved"
     send("10-07T09:30:00", "9.0")
     expect rows()[19] == "5330.5 3815 7650 0 scheduled"
     stop(process)
+  })
+}
+
+test "a check-in that's just out of reach says that it moved, and the log doesn't" with scenarios {
+  with_example_net(() => {
+    add_channels([check_in("5330.5", 19, 21)])
+    process = start_watching()
+    send("10-07T09:00:00", "6.271")
+    expect rows()[19..21].all(row => row == "3815 1995 5330 0 moved")
+    expect rows()[21] == "3815 1995 5330 0"
+    expect process.stderr().lines().last()
+      == `warn: replanned channels="00-06 3815/1995, 06-18 3815/none, 18-24 3815/1995" limit_khz=5330`
+
+    send("10-07T09:15:00", "6.272")
+    expect rows()[19..21].all(row => row == "5330.5 3815 5331 0 scheduled")
+    stop(process)
+  })
+}
+
+test "a check-in says that it moved even if it has no channel, or a doubtful one" with scenarios {
+  with_example_net(() => {
+    add_channels([check_in("5330.5", 7, 8)])
+    process = start_watching()
+    send("10-06T07:00:00", "4.0")
+    expect rows()[7] == "none none 3400 0 moved"
+    send("10-07T09:00:00", "5.0")
+    expect rows()[7] == "3815 none 3400 1 moved doubtful"
+    stop(process)
+
+    before = read_file("plan.txt")
+    stop(start_watching())
+    expect read_file("plan.txt") == before
   })
 }
 
