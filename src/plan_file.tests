@@ -89,6 +89,41 @@ test "any plan's history and channels can be read back from its file" (
   }
 }
 
+// Few frequencies, and MUFs around them, so that a check-in is often kept and often moved.
+type Megahertz = Int where 1 <= it <= 6
+data Entry { mhz: Megahertz, from_hour: time.Hour, hours: Hours, scheduled: Bool }
+type Hours = Int where 1 <= it <= 23
+
+test "an hour says either `scheduled` or `moved` exactly if it has a scheduled channel" (
+  entries: List<Entry>,
+  published: Megahertz,
+  muf: Megahertz,
+  low: Megahertz,
+) {
+  var channels: List<Channel> = [Channel { khz: 2000 }]
+  for entry in entries {
+    mhz = if entry.scheduled { published } else { entry.mhz }
+    channels.push(Channel {
+      khz: Frequency.units(10_000 * mhz),
+      from_hour: entry.from_hour,
+      to_hour: (entry.from_hour + entry.hours) % 24,
+      scheduled: entry.scheduled,
+    })
+  }
+
+  earlier = Sounding { ..basis, taken: basis.taken - 21h, muf: 1000 * low }
+  heard = History.new(earlier).followed_by(Sounding { ..basis, muf: 1200 * muf })
+  text = contents(Plan.new(Config { ..net, channels }, heard))
+  for hour, line in text.lines()[8..32] {
+    cells = line.words().list()
+    has_check_in =
+      entries.any(its => its.scheduled and (hour + 24 - its.from_hour) % 24 < its.hours)
+    is_on_its_channel = cells[1] == "{1000 * published}"
+    expect cells.count(cell => cell == "scheduled") == Int(has_check_in and is_on_its_channel)
+    expect cells.count(cell => cell == "moved") == Int(has_check_in and not is_on_its_channel)
+  }
+}
+
 test "only a missing file or the placeholder means that nothing has been accepted" {
   expect load("plan") is none
   save_placeholder("plan")
