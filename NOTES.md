@@ -1,11 +1,7 @@
 # Notes
 
 ## Open questions about the spec
-- Should a check-in stay on its channel when that's above the working limit? The ticket for schedules
-  keeps it there when it's above the row's limit, which is an estimate. But SPEC.md allows no channel
-  above the working limit, which is measured, and the ticket doesn't name that rule. So rule 2 wins,
-  and the hour is planned as if it weren't scheduled. With 5330.5 kHz scheduled for 19 to 21 in
-  example/net.json, a MUF of 5.0 makes those rows 3815/1995, with no word to say that a check-in moved.
+None.
 
 ## Rules that must always hold
 1. Every channel in a plan is on the licensed list.
@@ -40,6 +36,8 @@
 20. A row's backup is never its primary, however often that frequency is listed.
 21. A file whose sounding has set a plan goes to `accepted/`, whatever is added to it afterwards, and
     even if the program is killed in between.
+22. Every hour with a scheduled channel says either `scheduled` or `moved`, and no other hour says
+    either.
 
 ## Other rules
 - The working limit is rounded down to a kilohertz, and a rate is rounded up. At 100 kHz a minute,
@@ -50,7 +48,7 @@
   of order, or doesn't fit the file's sounding. A line that was deleted from the middle, or a MUF
   that was changed to another, goes unnoticed.
 - The log joins neighboring hours that have the same channels, whatever their limits, and doesn't say
-  which are scheduled or doubtful. Its `limit_khz` is the working limit.
+  which are scheduled, moved or doubtful. Its `limit_khz` is the working limit.
 - A plan stays until it's replaced. Nothing warns of a sounder that has fallen silent.
 - Rule 7 can't cover a sounding that's overwritten before it's taken. Nor can rules 7 and 8 cover a
   sounder that keeps a file open, and rewrites it after it's filed.

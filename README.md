@@ -64,13 +64,14 @@ unnoticed, sets the working limit, and is remembered.
     07-08     3815     none     3400    1 doubtful
     09-10     7195   5330.5     7650    0
     19-20     3815   5330.5     7650    0 scheduled
+    21-22   5330.5     3815     7650    0 moved
     22-23     3815     1995     3910    1
 
 There's a row for each hour of the UTC day. Only the last accepted sounding's own hour was measured.
 **Later hours are estimates,** from the same hour on the last days, and the real MUF may be lower.
 
 - `primary` and `backup` are the two highest channels that are licensed then and within `limit`,
-  unless the row has a word after `days`.
+  unless the row says `doubtful` or `scheduled`.
 - `limit` is the hour's own limit, in kHz. It's never above the working limit.
 - `days` is the number of lows behind the hour's usual MUF.
 - `doubtful` alone means that no channel is within `limit`. The primary is then the lowest one that's
@@ -78,9 +79,9 @@ There's a row for each hour of the UTC day. Only the last accepted sounding's ow
 - `scheduled` means that the primary is the hour's scheduled channel. The backup is the highest other
   one that's licensed then and within `limit`, and may be above the primary.
 - `scheduled doubtful` is the same, where the scheduled channel is above `limit`.
-
-**A check-in does move while its channel is above the working limit,** since no channel in a plan may
-be. Its rows are then planned as if they weren't scheduled, and don't have the word.
+- `moved` means that **the hour's check-in isn't on its published channel,** because that's above the
+  working limit, and no channel in a plan may be. The row is planned as if it weren't scheduled, so it
+  may be `moved doubtful`, or have no channel at all.
 
 A clock hour's *low* is the lowest MUF accepted in it, by the times inside the soundings. A row's
 *usual MUF* is the median of its lows in the `history_days` × 24 clock hours just before the last
@@ -140,9 +141,11 @@ About every plan that's saved:
 - An hour is marked `scheduled` exactly when it has a scheduled channel within the working limit. That
   channel is then its primary, and is `doubtful` exactly when it's above the hour's limit. Its backup
   is the highest other channel within the hour's limit, if there is one.
-- Any other hour has the highest channel within its limit, and the next highest, if any, as its backup.
-  If none is within its limit, it has its lowest channel, marked `doubtful`, where the working limit
-  allows. No other unscheduled hour has that mark.
+- An hour is marked `moved` exactly when it has a scheduled channel that isn't its primary. So every
+  hour with a check-in has one of the two marks, and no other hour has either.
+- An hour that isn't `scheduled` has the highest channel within its limit, and the next highest, if
+  any, as its backup. If none is within its limit, it has its lowest channel, marked `doubtful`, where
+  the working limit allows. It has that mark in no other case.
 - A backup is never its hour's primary.
 - An hour has a primary if any of its channels is within the working limit, whatever the schedule and
   `history_days` are.

@@ -1783,16 +1783,19 @@ fn model_rows(net: Choices, heard: [Heard]) -> List<Text> {
     }
 
     usable = licensed.filter(khz => khz <= limit).map(khz => "{khz}")
-    if net.schedule is some(its)
-        and (hour + 24 - its.from_hour) % 24 < its.span
-        and its.channel.khz <= working {
+    has_check_in = net.schedule is some(its) and (hour + 24 - its.from_hour) % 24 < its.span
+    if has_check_in and net.schedule is some(its) and its.channel.khz <= working {
       backup = usable.first_where(khz => khz != "{its.channel.khz}") else "none"
       words = if its.channel.khz > limit { "scheduled doubtful" } else { "scheduled" }
       return "{its.channel.khz} {backup} {limit} {lows.size} {words}"
     }
 
-    if usable.is_empty() and 3815 <= working { return "3815 none {limit} {lows.size} doubtful" }
-    "{(usable + ["none", "none"])[..2].join(" ")} {limit} {lows.size}"
+    moved = if has_check_in { " moved" } else { "" }
+    if usable.is_empty() and 3815 <= working {
+      return "3815 none {limit} {lows.size}{moved} doubtful"
+    }
+
+    "{(usable + ["none", "none"])[..2].join(" ")} {limit} {lows.size}{moved}"
   })
 }
 

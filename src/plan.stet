@@ -4,14 +4,17 @@ import ./config { Channel, Channels, Config, Frequency }
 import ./history { History }
 import ./sounding { Kilohertz }
 
+// Whether a check-in is on the channel that the net has published. The names are the plan's words.
+pub type CheckIn = scheduled | moved
+
 // The channels for one hour. Either is none if too few channels are usable then.
 pub data Block {
   primary: Frequency?,
   backup: Frequency?,
   limit_khz: Int,
-  days: Size,                  // the number of lows behind the hour's usual MUF
-  is_doubtful: Bool,           // whether the primary is above the hour's limit
-  is_scheduled: Bool = false,  // whether the primary is the one that the net has published
+  days: Size,                 // the number of lows behind the hour's usual MUF
+  is_doubtful: Bool,          // whether the primary is above the hour's limit
+  check_in: CheckIn? = none,  // none if the hour has no scheduled channel
 }
 
 // `blocks` has one for each hour of the UTC day, from midnight. `limit_khz` is the working limit.
@@ -83,15 +86,23 @@ pub spec fn has_right_channels(
   working_khz: Int,
 ) -> Bool {
   if channels.any(each => each.khz.units <= working_khz * 10 and each.is_scheduled_at(hour)) {
-    keeps_schedule(block, hour, channels) and block.is_scheduled
+    keeps_schedule(block, hour, channels)
   } else if channels.any(
     each => each.khz.units <= block.limit_khz * 10 and each.is_licensed_at(hour)
   ) {
-    is_best(block, hour, channels, block.limit_khz)
-      and not block.is_doubtful
-      and not block.is_scheduled
+    is_best(block, hour, channels, block.limit_khz) and not block.is_doubtful
   } else {
-    is_last_resort(block, hour, channels, working_khz) and not block.is_scheduled
+    is_last_resort(block, hour, channels, working_khz)
+  }
+}
+
+pub spec fn right_check_in(hour: time.Hour, channels: [Channel], working_khz: Int) -> CheckIn? {
+  if channels.any(each => each.khz.units <= working_khz * 10 and each.is_scheduled_at(hour)) {
+    :scheduled
+  } else if channels.any(each => each.is_scheduled_at(hour)) {
+    :moved
+  } else {
+    none
   }
 }
 
@@ -118,6 +129,7 @@ pub spec fn is_right(plan: Plan, net: Config) -> Bool {
       plan.blocks[hour].limit_khz == right_limit(plan.history, hour, net)
         and plan.blocks[hour].days == plan.history.usual(hour, net.history_days).days
         and has_right_channels(plan.blocks[hour], hour, net.channels, plan.limit_khz)
+        and plan.blocks[hour].check_in == right_check_in(hour, net.channels, plan.limit_khz)
     }
 }
 
@@ -158,32 +170,48 @@ fn choose(
 ) -> Block {
   require limit_khz <= working_khz
   claim has_right_channels(result, hour, channels, working_khz)
+  claim result.check_in == right_check_in(hour, channels, working_khz)
   claim result.limit_khz == limit_khz and result.days == days
 
   usable = channels
     .filter(channel => channel.is_licensed_at(hour) and channel.khz.units <= working_khz * 10)
     .map(channel => channel.khz)
   fitting = usable.filter(khz => khz.units <= limit_khz * 10)
+  prove every khz in usable { is_usable(khz, hour, channels, working_khz) }
+  prove every khz in fitting { is_usable(khz, hour, channels, limit_khz) }
+  prove every channel in channels {
+    if channel.is_licensed_at(hour) and channel.khz.units <= limit_khz * 10 {
+      fitting.has(channel.khz)
+    }
+  }
 
   // An estimate doesn't move a check-in, but the working limit does, since that was measured.
-  if config.scheduled_at(channels, hour) is some(published)
-      and published.units <= working_khz * 10 {
+  scheduled = config.scheduled_at(channels, hour)
+  if scheduled is some(published) and published.units <= working_khz * 10 {
     return Block {
       primary: published,
       backup: fitting.filter(khz => khz != published).max(),
       limit_khz,
       days,
       is_doubtful: published.units > limit_khz * 10,
-      is_scheduled: true,
+      check_in: :scheduled,
     }
   }
 
+  check_in: CheckIn? = if scheduled is none { none } else { :moved }
   primary = fitting.max() else {
     // The hour's limit is only an estimate, so it mustn't leave the net with nothing to try.
     lowest = usable.min()
-    return Block { primary: lowest, backup: none, limit_khz, days, is_doubtful: lowest is not none }
+    return Block {
+      primary: lowest,
+      backup: none,
+      limit_khz,
+      days,
+      is_doubtful: lowest is not none,
+      check_in,
+    }
   }
 
   backup = fitting.filter(khz => khz < primary).max()
-  Block { primary, backup, limit_khz, days, is_doubtful: false }
+  Block { primary, backup, limit_khz, days, is_doubtful: false, check_in }
 }

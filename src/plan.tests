@@ -64,18 +64,22 @@ fn scheduling(khz: Frequency) -> List<Channel> {
 
 test "a scheduled channel at an hour's own limit isn't doubtful, and one just above it is" {
   at_limit = night_block(4489, 9000, scheduling(3815))
-  expect at_limit.pair() == (3815, none) and at_limit.is_scheduled and not at_limit.is_doubtful
+  expect at_limit.pair() == (3815, none)
+    and at_limit.check_in == :scheduled
+    and not at_limit.is_doubtful
   above = night_block(4488, 9000, scheduling(3815))
-  expect above.pair() == (3815, none) and above.is_scheduled and above.is_doubtful
+  expect above.pair() == (3815, none) and above.check_in == :scheduled and above.is_doubtful
 }
 
 test "a scheduled channel at the working limit is kept, and one just above it gives way" {
-  expect night_block(20_000, 12_000, scheduling(10_200)).is_scheduled
-  expect night_block(20_000, 12_000, scheduling(10_200.1)) == night_block(20_000, 12_000)
+  expect night_block(20_000, 12_000, scheduling(10_200)).check_in == :scheduled
+  expect night_block(20_000, 12_000, scheduling(10_200.1))
+    == Block { ..night_block(20_000, 12_000), check_in: :moved }
 
-  // The hour is then like any other, whether something fits, is doubtful or is out of reach.
+  // Its channels are then like any other's, whether something fits, is doubtful or is out of reach.
   (low, muf) = each((9000, 6271), (3000, 6271), (3000, 4000))
-  expect night_block(low, muf, scheduling(5330.5)) == night_block(low, muf)
+  expect night_block(low, muf, scheduling(5330.5))
+    == Block { ..night_block(low, muf), check_in: :moved }
 }
 
 test "a scheduled channel isn't its own backup, however often it's listed" {

@@ -91,7 +91,7 @@ fn contents(made: Plan) -> Text {
     span = hours(hour, hour + 1)
     limit = "{block.limit_khz}"
     text.add(row(span, channel(block.primary), channel(block.backup), limit, "{block.days}"))
-    if block.is_scheduled { text.add(" scheduled") }
+    if block.check_in is some(word) { text.add(" {word.name}") }
     text.add(if block.is_doubtful { " doubtful\n" } else { "\n" })
   }
 

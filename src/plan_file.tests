@@ -80,11 +80,13 @@ test "any plan's history and channels can be read back from its file" (
     expect cells[3].to_int() == made.blocks[hour].limit_khz
     expect cells[4].to_int() == made.blocks[hour].days
     expect cells[5..].join(" ")
-      == match (made.blocks[hour].is_scheduled, made.blocks[hour].is_doubtful) {
-        (true, true) => "scheduled doubtful"
-        (true, false) => "scheduled"
-        (false, true) => "doubtful"
-        (false, false) => ""
+      == match (made.blocks[hour].check_in, made.blocks[hour].is_doubtful) {
+        (some(:scheduled), true) => "scheduled doubtful"
+        (some(:scheduled), false) => "scheduled"
+        (some(:moved), true) => "moved doubtful"
+        (some(:moved), false) => "moved"
+        (none, true) => "doubtful"
+        (none, false) => ""
       }
   }
 }

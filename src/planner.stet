@@ -111,14 +111,26 @@ pub proof fn keeps_check_ins(net: Config, known: History, hour: Int) {
   spec block = made.blocks[hour]
   claim every entry in net.channels {
     if entry.scheduled and entry.is_licensed_at(hour) and entry.khz.units <= made.limit_khz * 10 {
-      block.primary == entry.khz and block.is_scheduled
+      block.primary == entry.khz and block.check_in == :scheduled
     }
   }
 
-  claim if block.is_scheduled {
+  claim if block.check_in == :scheduled {
     net.channels.any(
       entry => entry.scheduled and entry.is_licensed_at(hour) and block.primary == entry.khz
     )
+  }
+}
+
+// Net control is told whenever stations would come up on a channel that isn't the hour's primary,
+// and never of a check-in that doesn't exist or hasn't moved.
+pub proof fn no_check_in_moves_unmarked(net: Config, known: History, hour: Int) {
+  require 0 <= hour < 24
+
+  spec block = Plan.new(net, known).blocks[hour]
+  claim (block.check_in is not none) == net.channels.any(entry => entry.is_scheduled_at(hour))
+  claim every entry in net.channels {
+    if entry.is_scheduled_at(hour) { (block.check_in == :moved) == (block.primary != entry.khz) }
   }
 }
 

@@ -90,7 +90,7 @@ for row, line in enumerate(lines[8:32]):
         expects = usual[row] * muf // own if own and muf < own else usual[row]
         limit = min(expects * 85 // 100, working)
     usable = [str(khz) for khz in reversed(CHANNELS) if khz <= limit] + ["none"]
-    words = []
+    words = ["moved"] if row in SCHEDULE else []
     if row in SCHEDULE and SCHEDULE[row] <= working:
         published = str(SCHEDULE[row])
         usable = [published] + [khz for khz in usable if khz != published]
