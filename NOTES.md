@@ -67,7 +67,8 @@ None.
 - Until a sounding is accepted, the plan file has one line that says so.
 - An exact copy of the last accepted sounding goes to `accepted/`, and changes nothing.
 - A file that's incomplete or unreadable is set aside once it has been unchanged for a minute, unless
-  it's known to be open for writing. Other soundings don't wait for it, except after a disk error.
+  it's known to be open for writing. Other soundings don't wait out that minute, except after a disk
+  error.
 - Later soundings do wait for a whole one that's open, or whose sounding changes before it's filed.
 - An open file's minute begins when its sounding is first seen, even if it's behind others. A restart
   begins it again, and further lines don't. It isn't taken while it ends in half a line.

@@ -111,7 +111,8 @@ wrong foF2 after a gap, can get in,** and then shuts out good soundings until th
 
 Each file is moved to `accepted/DATE/` or `rejected/DATE/` inside the drop folder. A rejected one has
 a `.reason` file beside it. A sounding is also rejected if it's malformed, is no newer than the last
-accepted one, or is dated over five minutes ahead of this machine's clock.
+accepted one, or is dated over five minutes ahead of this machine's clock. Once a sounding has set the
+plan, its file goes to `accepted/`, whatever is added to it.
 
 The sounder may use one name every time, and each file still gets its own verdict. But a sounding
 that it overwrites before this program has taken it is gone, so use a new name for each if you can.
@@ -164,11 +165,14 @@ About soundings:
 
 About files:
 - What's judged is what was read from a file after it was renamed to a private, hidden name.
-- A file goes to `accepted/` only if its sounding was accepted and its plan saved, or it's a copy of
-  the last accepted one. It goes to `rejected/` only if its sounding was rejected or couldn't be read,
-  and only after a reason has been saved. Either way, it's logged first.
-- A file that seems unfinished, or is known to be open for writing, has to wait before it's taken. One
-  that's both isn't taken at all. How long it waits is only tested.
+- A file goes to `accepted/` only if its sounding was accepted and its plan saved, it's a copy of the
+  last accepted one, or it had been taken and begins with the saved plan's sounding. It goes to
+  `rejected/` only if its sounding was rejected or couldn't be read, and only after a reason has been
+  saved. Either way, it's logged first.
+- A file that's recognized as the one behind the saved plan never goes to `rejected/`. Recognizing it,
+  by its hidden name and its first lines, is only tested.
+- Any other file that seems unfinished, or is known to be open for writing, has to wait before it's
+  taken. One that's both isn't taken at all. How long it waits is only tested.
 - Once a sounding's turn has come, the files that were found with it and come after it wait until it
   has been filed.
 - No plan is saved, and no file is taken, before the plan has been locked.
@@ -179,17 +183,19 @@ disk is full, the program carries on without it.
 
 Checked as it runs: the ranges in the config and in each sounding, that no hour is scheduled on two
 frequencies, that the plan is inside the plan folder, that each write is in a place that package.stet
-lists, that the plan's lock file is still in place before each save, and that a file hasn't changed
-since it was listed, both before it's renamed and before it's filed.
+lists, that the plan's lock file is still in place before each save, and that a file still reads as it
+did when it was listed, both before it's renamed and before it's filed. An accepted one only has to
+begin with the same sounding.
 
 Only tested: reading soundings and the config, the text of the plan file and reading it back after a
 restart, where a move puts a file, that every waiting file is found and gets its turn, that the oldest
 comes first, telling that a file is half-written or open, the reasons, and what the log says. So are
-the rules that no sounding is lost, that restarts and kills make no difference to a plan, and that the
-lock keeps a second replanner out. Simulations try disk errors, and put a kill, a power cut, a signal,
-a withdrawal, an added line, new soundings, a reused name or a second replanner before each file
-operation. The scripts in test/ run the built program, and race it with a sounder that uses one name
-and with one that sends in bursts.
+the rules that no sounding is lost, that a file which has set the plan ends in `accepted/`, that
+restarts and kills make no difference to a plan, and that the lock keeps a second replanner out.
+Simulations try disk errors, and put a kill, a power cut, a signal, a withdrawal, added text, new
+soundings, a reused name or a second replanner before each file operation. The scripts in test/ run the
+built program, and race it with a sounder that uses one name and with one that sends in bursts.
+slow/open_files.py, which you run by hand, gives it open and growing files in real time.
 
 NOTES.md has the open questions about the spec, and the smaller rules. REVIEWS.md has what reviews
 have found.

@@ -1,4 +1,6 @@
 # Reviews
+Each says what was true of the commit that it names. Of their bugs, only the second review's bug 3 is
+still there. Gap 5 is closed, and so is gap 2 where the foE is above its own foF2.
 
 ## 2027-01-07, of 4b7fb6d
 One bug, which delays plans and loses nothing. All trials used the built program, with
