@@ -42,7 +42,8 @@ It's read at the start, and the saved plan is then made again, so restart after 
       ]
     }
 
-The working limit is `working_percent_of_muf` of the MUF, 85% by default. A channel is licensed all
+The working limit is `working_percent_of_muf` of the MUF, 85% by default, rounded down to a kilohertz.
+A channel is licensed all
 day unless it has hours, which are UTC and may run past midnight.
 
 An entry with `"scheduled": true` is a published check-in, and makes its channel the primary in its
@@ -71,7 +72,7 @@ There's a row for each hour of the UTC day. Only the last accepted sounding's ow
 **Later hours are estimates,** from the same hour on the last days, and the real MUF may be lower.
 
 - `primary` and `backup` are the two highest channels that are licensed then and within `limit`,
-  unless the row says `doubtful` or `scheduled`.
+  unless the row says `doubtful` or `scheduled`. Either is `none` if there are too few.
 - `limit` is the hour's own limit, in kHz. It's never above the working limit.
 - `days` is the number of lows behind the hour's usual MUF.
 - `doubtful` alone means that no channel is within `limit`. The primary is then the lowest one that's
@@ -94,8 +95,9 @@ expects is lowered in the same proportion. Each step rounds down to a kilohertz.
 
 ## A sounding
 It's a file in the drop folder whose name ends in `.sounding`. The frequencies are in MHz, from 0.001
-to 300, in at most three places. Other lines are skipped, and the last line has to end with a line
-break.
+to 300, in at most three places. The last line has to end with a line break. Further lines are skipped,
+unless the first word is `time`, `foE`, `foF2` or `MUF`: `MUF factor 3.1` gets the sounding rejected
+for having two MUF lines, but `MUF(3000) 3.1` does no harm.
 
     time 2026-10-07T09:00:00Z
     foE  2.85
@@ -197,5 +199,4 @@ soundings, a reused name or a second replanner before each file operation. The s
 built program, and race it with a sounder that uses one name and with one that sends in bursts.
 slow/open_files.py, which you run by hand, gives it open and growing files in real time.
 
-NOTES.md has the open questions about the spec, and the smaller rules. REVIEWS.md has what reviews
-have found.
+NOTES.md has the rules that must always hold, and the smaller ones that this page leaves out.
