@@ -15,11 +15,26 @@ const rejected = "drop/rejected/2027-01-07"
 const net_json =
   `{"max_rate_khz_per_minute": 100, "channels": [{"khz": 3815}, {"khz": 5357}, {"khz": 7195}]}`
 
-// Runs a scene at noon on 2027-01-07, with an empty drop folder.
+const example_net: [u8] = embed "../example/net.json"
+
+// The program wrote this before it kept any lows, for a MUF of 5.0 at 22:00 on 2026-10-06.
+const old_form: [u8] = embed "../test/old_plan.txt"
+
+// The machine and the program
+
+// Runs a scene at noon on 2027-01-07, with an empty drop folder and `net_json` as the config.
 fn with_machine(scene: fn()) {
   scenarios.run(main, autostart: false, files: [("net.json", net_json), ("drop/.keep", "")], () => {
     noon = time.parse("2027-01-07T12:00:00Z") else panic("that's a time")
     move_clock(noon - main_host().run_function(() => Clock.now()))
+    scene()
+  })
+}
+
+// Like `with_machine`, with the config in example/.
+fn with_example_net(scene: fn()) {
+  with_machine(() => {
+    write_file("net.json", example_net)
     scene()
   })
 }
@@ -35,9 +50,34 @@ fn stop(process: HostProcess) {
   expect process.wait_for_exit(1s) == 0
 }
 
-fn scaled(clock: Str, fo_f2: Str = "6.0", muf: Str = "9.0", fo_e: Str = "2.0") -> Text {
-  "time 2027-01-07T{clock}:00Z\nfoE {fo_e}\nfoF2 {fo_f2}\nMUF {muf}\n"
+// Writing the config
+
+// Writes the example's config with one more setting.
+fn set_in_config(name: Str, value: Int) {
+  rest = example_net.utf8_lossy()
+  write_file("net.json", "\{\"{name}\": {value},{rest.trim_prefix("\{")}")
 }
+
+// A config's entry that schedules a channel.
+fn check_in(khz: Str, from_hour: Int, to_hour: Int) -> Text {
+  "\{\"khz\": {khz}, \"from_hour\": {from_hour}, \"to_hour\": {to_hour}, \"scheduled\": true}"
+}
+
+// Sending soundings
+
+// The text of a sounding. `clock` is like "09:00" or "22:59:59".
+fn sounding(
+  clock: Str,
+  muf: Str = "9.0",
+  fo_f2: Str = "3.0",
+  fo_e: Str = "none",
+  day: Str = "2026-10-07",
+) -> Text {
+  seconds = if clock.count(":") == 1 { ":00" } else { "" }
+  "time {day}T{clock}{seconds}Z\nfoE {fo_e}\nfoF2 {fo_f2}\nMUF {muf}\n"
+}
+
+const good_morning = sounding("09:00", "9.0", fo_f2: "6.0", fo_e: "2.8")
 
 // Writes a file, and waits for less time than polling would need to find it.
 fn deliver(name: Str, contents: Str) {
@@ -45,64 +85,98 @@ fn deliver(name: Str, contents: Str) {
   wait(1s)
 }
 
+// Delivers a sounding under a name like "2026-10-07T09:00".
+fn send(clock: Str, muf: Str, day: Str = "2026-10-07") {
+  deliver("{day}T{clock}", sounding(clock, muf, day: day))
+}
+
+// Replaces a file at one stroke, as a sounder that always uses the same name does.
+fn rename_onto(name: Str, contents: Str) {
+  write_file("drop/.draft", contents)
+  main_host().run_function(() => io.rename("drop/.draft", "drop/{name}.sounding", durable: false))
+}
+
+// Reading the plan
+
+fn plan_text() -> Text { read_file("plan.txt") else panic("the plan file is missing") }
+
+// Returns each hour's row, without its first column or its padding. There are none until a sounding
+// is accepted.
+fn rows() -> List<Text> {
+  text = plan_text()
+  if text == "# No sounding has been accepted yet\n" { return [] }
+  text.lines()[8..32].map(line => line.words().list()[1..].join(" "))
+}
+
+// Returns the working limit that's written above the rows, in kHz.
+fn working_limit() -> Int? {
+  text = plan_text()
+  (_, some(rest)) = text.cut_text("working limit of ") else return none
+  rest.cut_text(" kHz\n").0.to_int()
+}
+
+// Finding out what became of a file
+
 fn has(folder: Str, name: Str) -> Bool { read_file("{folder}/{name}.sounding") is not none }
 fn reason_for(name: Str) -> Text? { read_file("{rejected}/{name}.sounding.reason") }
 
-// Returns the channels of the plan's last hour, as "primary backup".
-fn planned() -> Text? {
-  text = read_file("plan.txt") else panic("the plan file is missing")
-  if text == "# No sounding has been accepted yet\n" { return none }
-  planned_hours()[23]
+fn names_in(folder: Str) -> List<Text> {
+  main_host().run_function(() => io.list_names(system.any_path(folder)))
 }
 
-const example_net: [u8] = embed "../example/net.json"
+// Returns every name at the top of the drop folder.
+fn left_in_drop() -> Text { names_in("drop").join(" ") }
 
-// Like `with_machine`, with the config in example/.
-fn with_example_net(scene: fn()) {
-  with_machine(() => {
-    write_file("net.json", example_net)
-    scene()
-  })
+// Returns the names in a folder, other than hidden ones.
+fn archived(folder: Str) -> Text {
+  names_in(folder).filter(name => not name.starts_with(".")).join(" ")
 }
 
-// A sounding of 2026-10-07, with its values in the order of its lines.
-fn sounded(clock: Str, fo_e: Str, fo_f2: Str, muf: Str) -> Text {
-  "time 2026-10-07T{clock}:00Z\nfoE {fo_e}\nfoF2 {fo_f2}\nMUF {muf}\n"
+// Returns the contents of each file in an archive, in the order of their names.
+fn filed(folder: Str) -> List<Text> {
+  names_in(folder).filter_map(name => read_file("{folder}/{name}"))
 }
 
-// Whether the plan has this working limit, and these channels in the row 09-10.
-fn has_plan(limit_khz: Int, channels: Str) -> Bool {
-  read_file("plan.txt") is some(text)
-    and text.contains("working limit of {limit_khz} kHz")
-    and planned_hours()[9] == channels
+// Returns the path of a file that hasn't been filed yet, whether or not it's held.
+fn waiting_path(name: Str) -> Text? {
+  found = try left_in_drop().words().first_where(word => word.ends_with("{name}.sounding"))
+  "drop/{found}"
+}
+
+// Returns the first letter of each file that the log says was accepted, in order.
+fn accepted_in_log(process: HostProcess) -> Text {
+  log = process.stderr()
+  log.lines()
+    .filter_map(line => line.strip_prefix(`info: accepted file="`)?.first_bytes(1))
+    .join(" ")
 }
 
 test "each sounding is accepted or rejected as it arrives, and logged" with scenarios {
   with_machine(() => {
     process = start_watching()
-    expect planned() is none
+    expect rows().is_empty()
 
-    deliver("a", scaled("09:00"))
-    expect planned() == "7195 5357" and has(accepted, "a") and not has("drop", "a")
+    deliver("a", sounding("09:00", "9.0", fo_f2: "6.0", fo_e: "2.0"))
+    expect rows()[23] == "7195 5357 7650 0" and has(accepted, "a") and not has("drop", "a")
 
     before = read_file("plan.txt")
-    deliver("b", scaled("09:15", fo_f2: "7.501", muf: "5.0"))
+    deliver("b", sounding("09:15", "5.0", fo_f2: "7.501", fo_e: "2.0"))
     too_fast =
       "its foF2 moved from 6000 to 7501 kHz in 900s, which is 101 kHz/min, and the limit is 100"
     expect read_file("plan.txt") == before and has(rejected, "b")
     expect reason_for("b") == "{too_fast}\n"
 
     // This is exactly at the limit from a, and would be too far from b.
-    deliver("c", scaled("09:30", fo_f2: "3.0", muf: "5.0"))
-    expect planned() == "3815 none"
+    deliver("c", sounding("09:30", "5.0", fo_e: "2.0"))
+    expect rows()[23] == "3815 none 4250 0"
 
     stop(process)
     expect process.stderr() == """
       info: watching for *.sounding files folder="drop"
-      info: accepted file="a.sounding" taken="2027-01-07T09:00:00Z" foE_khz=2000 foF2_khz=6000 muf_khz=9000
+      info: accepted file="a.sounding" taken="2026-10-07T09:00:00Z" foE_khz=2000 foF2_khz=6000 muf_khz=9000
       info: replanned channels="00-24 7195/5357" limit_khz=7650
       warn: rejected file="b.sounding" reason="{too_fast}"
-      info: accepted file="c.sounding" taken="2027-01-07T09:30:00Z" foE_khz=2000 foF2_khz=3000 muf_khz=5000
+      info: accepted file="c.sounding" taken="2026-10-07T09:30:00Z" foE_khz=2000 foF2_khz=3000 muf_khz=5000
       warn: replanned channels="00-24 3815/none" limit_khz=4250
 
       """
@@ -113,44 +187,34 @@ test "the net's own percentage and rate are the ones that are used" with scenari
   with_machine(() => {
     write_file("net.json", net_json.replace("100,", `10, "working_percent_of_muf": 70,`))
     first = start_watching()
-    deliver("a", scaled("09:00"))
-    deliver("b", scaled("09:15", fo_f2: "6.151", muf: "7.0"))
-    expect planned() == "5357 3815" and has(rejected, "b")
-    expect read_file("plan.txt") is some(text) and text.contains("working limit of 6300 kHz")
+    deliver("a", sounding("09:00", "9.0", fo_f2: "6.0"))
+    deliver("b", sounding("09:15", "7.0", fo_f2: "6.151"))
+    expect rows()[23] == "5357 3815 6300 0" and has(rejected, "b")
+    expect working_limit() == 6300
     stop(first)
 
     write_file("net.json", net_json.replace("100,", `10, "working_percent_of_muf": 50,`))
     second = start_watching()
-    expect planned() == "3815 none"
+    expect rows()[23] == "3815 none 4500 0"
     stop(second)
   })
 }
-
-const good_morning = sounded("09:00", "2.8", "6.0", "9.0")
-
-// Writes the example's config with one more setting.
-fn set_in_config(name: Str, value: Int) {
-  rest = example_net.utf8_lossy()
-  write_file("net.json", "\{\"{name}\": {value},{rest.trim_prefix("\{")}")
-}
-
-fn set_max_muf_percent(percent: Int) { set_in_config("max_muf_percent_of_fof2", percent) }
 
 test "a sounding with an impossible MUF is rejected, and changes nothing" with scenarios {
   with_example_net(() => {
     process = start_watching()
     deliver("a", good_morning)
-    expect has_plan(7650, "7195 5330.5")
+    expect working_limit() == 7650 and rows()[9] == "7195 5330.5 7650 0"
 
     before = read_file("plan.txt")
-    deliver("b", sounded("09:15", "2.8", "7.5", "90"))
+    deliver("b", sounding("09:15", "90", fo_f2: "7.5", fo_e: "2.8"))
     expect read_file("plan.txt") == before and has(rejected, "b")
     expect reason_for("b")
       == "its MUF of 90000 kHz is above 500% of its foF2 of 7500 kHz, which allows up to 37500 kHz\n"
 
     // This would be too far from b.
-    deliver("c", sounded("09:30", "2.8", "3.0", "5.0"))
-    expect has(accepted, "c") and has_plan(4250, "3815 none")
+    deliver("c", sounding("09:30", "5.0", fo_e: "2.8"))
+    expect has(accepted, "c") and working_limit() == 4250 and rows()[9] == "3815 none 4250 0"
     stop(process)
   })
 }
@@ -158,36 +222,39 @@ test "a sounding with an impossible MUF is rejected, and changes nothing" with s
 test "even the first sounding's MUF has to be in bounds, and may equal either" with scenarios {
   with_example_net(() => {
     process = start_watching()
-    deliver("a", sounded("09:00", "2.8", "6.0", "30.001"))
-    deliver("b", sounded("09:15", "2.8", "6.0", "5.999"))
-    expect has(rejected, "a") and has(rejected, "b") and planned() is none
+    deliver("a", sounding("09:00", "30.001", fo_f2: "6.0", fo_e: "2.8"))
+    deliver("b", sounding("09:15", "5.999", fo_f2: "6.0", fo_e: "2.8"))
+    expect has(rejected, "a") and has(rejected, "b") and rows().is_empty()
     expect reason_for("b") == "its MUF of 5999 kHz is below its foF2 of 6000 kHz\n"
 
-    deliver("c", sounded("09:30", "2.8", "6.0", "30.0"))
-    expect has(accepted, "c") and has_plan(25_500, "10200 7195")
-    deliver("d", sounded("09:45", "2.8", "6.0", "6.0"))
-    expect has(accepted, "d") and has_plan(5100, "3815 none")
+    deliver("c", sounding("09:30", "30.0", fo_f2: "6.0", fo_e: "2.8"))
+    expect has(accepted, "c") and working_limit() == 25_500 and rows()[9] == "10200 7195 25500 0"
+    deliver("d", sounding("09:45", "6.0", fo_f2: "6.0", fo_e: "2.8"))
+    expect has(accepted, "d") and working_limit() == 5100 and rows()[9] == "3815 none 5100 0"
     stop(process)
   })
 }
 
 test "the net's own bound on the MUF is used exactly, and has a range" with scenarios {
   with_example_net(() => {
-    set_max_muf_percent(160)
+    set_in_config("max_muf_percent_of_fof2", 160)
     process = start_watching()
-    deliver("a", sounded("09:00", "2.8", "6.001", "9.602"))
-    deliver("b", sounded("09:15", "2.8", "6.001", "9.601"))
-    expect has(rejected, "a") and has(accepted, "b") and has_plan(8160, "7195 5330.5")
+    deliver("a", sounding("09:00", "9.602", fo_f2: "6.001", fo_e: "2.8"))
+    deliver("b", sounding("09:15", "9.601", fo_f2: "6.001", fo_e: "2.8"))
+    expect has(rejected, "a")
+      and has(accepted, "b")
+      and working_limit() == 8160
+      and rows()[9] == "7195 5330.5 8160 0"
     stop(process)
 
     for percent in [99, 1001] {
-      set_max_muf_percent(percent)
+      set_in_config("max_muf_percent_of_fof2", percent)
       refusal = run_command(command)
       expect refusal.exit_code == 2 and refusal.stderr.contains("max_muf_percent_of_fof2")
     }
 
     for percent in [100, 1000] {
-      set_max_muf_percent(percent)
+      set_in_config("max_muf_percent_of_fof2", percent)
       stop(start_watching())
     }
   })
@@ -200,10 +267,10 @@ test "a saved sounding stays the last accepted one under a tighter bound" with s
     stop(first)
     before = read_file("plan.txt")
 
-    set_max_muf_percent(120)
+    set_in_config("max_muf_percent_of_fof2", 120)
     second = start_watching()
     deliver("again", good_morning)
-    deliver("b", sounded("09:15", "2.8", "6.0", "9.0"))
+    deliver("b", sounding("09:15", "9.0", fo_f2: "6.0", fo_e: "2.8"))
     expect read_file("plan.txt") == before and has(accepted, "again")
     expect reason_for("b")
       == "its MUF of 9000 kHz is above 120% of its foF2 of 6000 kHz, which allows up to 7200 kHz\n"
@@ -215,21 +282,21 @@ test "a sounding with no foE gets a plan, which a restart reads back" with scena
   with_example_net(() => {
     first = start_watching()
     deliver("a", good_morning)
-    deliver("b", sounded("09:15", "none", "6.0", "8.0"))
-    expect has(accepted, "b") and has_plan(6800, "5330.5 3815")
-    before = read_file("plan.txt") else panic("the plan file is missing")
+    deliver("b", sounding("09:15", "8.0", fo_f2: "6.0"))
+    expect has(accepted, "b") and working_limit() == 6800 and rows()[9] == "5330.5 3815 6800 0"
+    before = plan_text()
     expect before.lines()[2] == "foE  none"
     expect first.stderr()
       .contains(`file="b.sounding" taken="2026-10-07T09:15:00Z" foF2_khz=6000 muf_khz=8000`)
     stop(first)
 
     second = start_watching()
-    deliver("again", sounded("09:15", "999.9", "6.0", "8.0"))
+    deliver("again", sounding("09:15", "8.0", fo_f2: "6.0", fo_e: "999.9"))
     expect has(accepted, "again") and read_file("plan.txt") == before
 
     // This foE would be too far from a's.
-    deliver("c", sounded("09:30", "5.9", "6.0", "9.0"))
-    expect has(accepted, "c") and has_plan(7650, "7195 5330.5")
+    deliver("c", sounding("09:30", "9.0", fo_f2: "6.0", fo_e: "5.9"))
+    expect has(accepted, "c") and working_limit() == 7650 and rows()[9] == "7195 5330.5 7650 0"
     stop(second)
   })
 }
@@ -238,13 +305,13 @@ test "a sounding with no foE has all the other checks" with scenarios {
   with_example_net(() => {
     process = start_watching()
     deliver("a", good_morning)
-    deliver("b", sounded("09:15", "999.9", "7.501", "90"))
+    deliver("b", sounding("09:15", "90", fo_f2: "7.501", fo_e: "999.9"))
     expect reason_for("b") is some(reason)
       and reason.starts_with("its foF2 moved from 6000 to 7501")
 
-    deliver("c", sounded("09:30", "999.9", "6.0", "9.0"))
+    deliver("c", sounding("09:30", "9.0", fo_f2: "6.0", fo_e: "999.9"))
     expect has(accepted, "c")
-    deliver("d", sounded("09:45", "2.8", "none", "9.0"))
+    deliver("d", sounding("09:45", "9.0", fo_f2: "none", fo_e: "2.8"))
     expect reason_for("d") == "its foF2 isn't 0.001 to 300 MHz, in at most three places\n"
     stop(process)
   })
@@ -253,14 +320,14 @@ test "a sounding with no foE has all the other checks" with scenarios {
 test "an impossible foE is rejected, and shuts out no good sounding" with scenarios {
   with_example_net(() => {
     process = start_watching()
-    deliver("a", sounded("09:00", "2.85", "3.0", "9.0"))
-    deliver("b", sounded("09:15", "none", "3.0", "9.0"))
+    deliver("a", sounding("09:00", "9.0", fo_e: "2.85"))
+    deliver("b", sounding("09:15"))
     before = read_file("plan.txt")
-    deliver("c", sounded("09:30", "28.5", "3.0", "9.0"))
+    deliver("c", sounding("09:30", "9.0", fo_e: "28.5"))
     expect reason_for("c") == "its foE of 28500 kHz is above its foF2 of 3000 kHz\n"
     expect read_file("plan.txt") == before
 
-    deliver("d", sounded("09:45", "2.85", "3.0", "5.0"))
+    deliver("d", sounding("09:45", "5.0", fo_e: "2.85"))
     expect has(accepted, "d") and rows()[9] == "3815 none 4250 0"
     stop(process)
   })
@@ -270,15 +337,15 @@ test "even the first foE may be no more than its foF2, but any other reason come
     with scenarios {
   with_example_net(() => {
     process = start_watching()
-    deliver("a", sounded("09:00", "3.001", "3.0", "9.0"))
+    deliver("a", sounding("09:00", "9.0", fo_e: "3.001"))
     expect reason_for("a") == "its foE of 3001 kHz is above its foF2 of 3000 kHz\n"
-    deliver("b", sounded("09:15", "3.0", "3.0", "9.0"))
+    deliver("b", sounding("09:15", "9.0", fo_e: "3.0"))
     expect has(accepted, "b")
 
-    deliver("c", sounded("09:30", "28.5", "3.0", "9.0"))
+    deliver("c", sounding("09:30", "9.0", fo_e: "28.5"))
     expect reason_for("c") is some(reason)
       and reason.starts_with("its foE moved from 3000 to 28500")
-    deliver("d", sounded("09:45", "3.001", "3.0", "2.9"))
+    deliver("d", sounding("09:45", "2.9", fo_e: "3.001"))
     expect reason_for("d") == "its MUF of 2900 kHz is below its foF2 of 3000 kHz\n"
     stop(process)
   })
@@ -289,8 +356,8 @@ test "a saved sounding with an impossible foE stays the last accepted one" with 
     write_file("plan.txt", old_form.utf8_lossy().replace("foE  none", "foE  28.500"))
     process = start_watching()
     before = read_file("plan.txt")
-    deliver("again", dated("10-06T22:00:00", "5.0").replace("none", "28.5"))
-    deliver("b", dated("10-06T22:15:00", "5.0").replace("none", "2.85"))
+    deliver("again", sounding("22:00", "5.0", fo_e: "28.5", day: "2026-10-06"))
+    deliver("b", sounding("22:15", "5.0", fo_e: "2.85", day: "2026-10-06"))
     expect has(accepted, "again") and read_file("plan.txt") == before
     expect reason_for("b") is some(reason)
       and reason.starts_with("its foE moved from 28500 to 2850")
@@ -311,19 +378,11 @@ test "a plan is a warning if even one hour lacks a backup" with scenarios {
   with_machine(() => {
     write_file("net.json", net_json.replace("5357", "5357, {hours}"))
     process = start_watching()
-    deliver("a", scaled("09:00", muf: "7.0"))
+    deliver("a", sounding("09:00", "7.0"))
     stop(process)
     expect process.stderr().lines().last() == "{logged} limit_khz=5950"
   })
 }
-
-// A sounding of 2026, where `when` is like "10-07T09:00:00".
-fn dated(when: Str, muf: Str) -> Text { "time 2026-{when}Z\nfoE none\nfoF2 3.0\nMUF {muf}\n" }
-
-fn send(when: Str, muf: Str) { deliver(when, dated(when, muf)) }
-
-// The ticket's sounding A, whose working limit is 7650 kHz.
-fn send_a() { send("10-07T09:00:00", "9.0") }
 
 fn restart_with(process: HostProcess, name: Str, value: Int) -> HostProcess {
   stop(process)
@@ -331,23 +390,23 @@ fn restart_with(process: HostProcess, name: Str, value: Int) -> HostProcess {
   start_watching()
 }
 
-fn send_an_evening_and_a() {
-  send("10-06T22:00:00", "5.0")
-  send("10-06T22:59:59", "4.6")
-  send("10-06T23:00:00", "7.0")
-  send_a()
+fn send_an_evening_and_a_morning() {
+  send("22:00", "5.0", day: "2026-10-06")
+  send("22:59:59", "4.6", day: "2026-10-06")
+  send("23:00", "7.0", day: "2026-10-06")
+  send("09:00", "9.0")
 }
 
 test "an hour's limit follows its lowest MUF, and is never above the working limit" with scenarios {
   with_example_net(() => {
     process = start_watching()
-    send_an_evening_and_a()
+    send_an_evening_and_a_morning()
     expect rows()[9] == "7195 5330.5 7650 0" and rows()[21] == "5330.5 3815 7650 0"
     expect rows()[22] == "3815 1995 3910 1" and rows()[23] == "5330.5 3815 5950 1"
     expect process.stderr().lines().last()
       == `info: replanned channels="00-06 5330.5/3815, 06-18 7195/5330.5, 18-22 5330.5/3815, 22-23 3815/1995, 23-24 5330.5/3815" limit_khz=7650`
 
-    send("10-07T09:15:00", "5.0")
+    send("09:15", "5.0")
     expect rows()[22] == "3815 1995 3910 1" and rows()[23] == "3815 1995 4250 1"
     stop(process)
   })
@@ -356,8 +415,8 @@ test "an hour's limit follows its lowest MUF, and is never above the working lim
 test "a new history_days applies to the remembered MUFs, and has a range" with scenarios {
   with_example_net(() => {
     var process = start_watching()
-    for day, muf in ["5.0", "8.0", "3.0", "7.0"] { send("10-0{day + 3}T22:00:00", muf) }
-    send_a()
+    for day, muf in ["5.0", "8.0", "3.0", "7.0"] { send("22:00", muf, day: "2026-10-0{day + 3}") }
+    send("09:00", "9.0")
     expect rows()[22] == "3815 1995 4250 4"
     at_first = read_file("plan.txt")
 
@@ -385,9 +444,9 @@ test "the days are counted in clock hours, and older lows are kept for a longer 
     with scenarios {
   with_example_net(() => {
     first = start_watching()
-    send("09-30T08:59:59", "5.0")
-    send("09-30T10:00:00", "6.0")
-    send_a()
+    send("08:59:59", "5.0", day: "2026-09-30")
+    send("10:00", "6.0", day: "2026-09-30")
+    send("09:00", "9.0")
     expect rows()[8] == "7195 5330.5 7650 0" and rows()[10] == "3815 none 5100 1"
 
     second = restart_with(first, "history_days", 8)
@@ -399,12 +458,12 @@ test "the days are counted in clock hours, and older lows are kept for a longer 
 test "a storm lowers the other hours, and a good day doesn't raise them" with scenarios {
   with_example_net(() => {
     process = start_watching()
-    send("10-06T09:00:00", "12.0")
-    send("10-06T22:00:00", "7.001")
-    send_a()
+    send("09:00", "12.0", day: "2026-10-06")
+    send("22:00", "7.001", day: "2026-10-06")
+    send("09:00", "9.0")
     expect rows()[9] == "7195 5330.5 7650 1" and rows()[22] == "3815 1995 4462 1"
 
-    send("10-07T09:15:00", "13.0")
+    send("09:15", "13.0")
     expect rows()[9] == "10200 7195 11050 1" and rows()[22] == "5330.5 3815 5950 1"
     stop(process)
   })
@@ -414,11 +473,11 @@ test "an hour where nothing fits gets a doubtful primary, if the working limit a
     with scenarios {
   with_example_net(() => {
     process = start_watching()
-    send("10-06T07:00:00", "4.0")
-    send_a()
+    send("07:00", "4.0", day: "2026-10-06")
+    send("09:00", "9.0")
     expect rows()[7] == "3815 none 3400 1 doubtful"
 
-    send("10-07T09:15:00", "4.4")
+    send("09:15", "4.4")
     expect rows()[7] == "none none 3400 1"
     stop(process)
   })
@@ -428,24 +487,24 @@ test "rejections, copies, kills and an emptied archive make no difference to the
     with scenarios {
   with_example_net(() => {
     var process = start_watching()
-    send_an_evening_and_a()
+    send_an_evening_and_a_morning()
     stop(process)
     undisturbed = read_file("plan.txt")
 
     main_host().run_function(() => io.remove("plan.txt"))
     process = start_watching()
-    expect planned() is none
-    for (when, muf, is_kept) in [
-      ("10-06T22:00:00", "5.0", true),
-      ("10-06T22:30:00", "2.9", false),
-      ("10-06T22:59:59", "4.6", true),
-      ("10-06T23:00:00", "7.0", true),
-      ("10-07T09:00:00", "9.0", true),
-      ("10-06T22:45:00", "3.0", false),
-      ("10-07T09:00:00", "9.0", true),
+    expect rows().is_empty()
+    for (day, clock, muf, is_kept) in [
+      ("2026-10-06", "22:00", "5.0", true),
+      ("2026-10-06", "22:30", "2.9", false),
+      ("2026-10-06", "22:59:59", "4.6", true),
+      ("2026-10-06", "23:00", "7.0", true),
+      ("2026-10-07", "09:00", "9.0", true),
+      ("2026-10-06", "22:45", "3.0", false),
+      ("2026-10-07", "09:00", "9.0", true),
     ] {
-      send(when, muf)
-      expect has(rejected, when) == not is_kept
+      send(clock, muf, day)
+      expect has(rejected, "{day}T{clock}") == not is_kept
       process.signal(:kill)
       expect process.wait_for_exit(1s) is not none
       main_host().run_function(() => io.remove_tree("drop/accepted"))
@@ -454,8 +513,8 @@ test "rejections, copies, kills and an emptied archive make no difference to the
 
     stop(process)
     expect read_file("plan.txt") == undisturbed
-    expect reason_for("10-06T22:30:00") is some(low) and low.starts_with("its MUF")
-    expect reason_for("10-06T22:45:00") is some(late) and late.starts_with("it's no newer")
+    expect reason_for("2026-10-06T22:30") is some(low) and low.starts_with("its MUF")
+    expect reason_for("2026-10-06T22:45") is some(late) and late.starts_with("it's no newer")
   })
 }
 
@@ -463,11 +522,11 @@ test "nor does a kill or a power cut at any instant" with scenarios {
   set_time_limit(120s)
   with_example_net(() => {
     first = start_watching()
-    send("10-06T22:00:00", "5.0")
+    send("22:00", "5.0", day: "2026-10-06")
     stop(first)
     main_host().run_function(() => {
-      io.save("drop/low.sounding", dated("10-06T22:59:59", "4.6"))
-      io.save("drop/a.sounding", dated("10-07T09:00:00", "9.0"))
+      io.save("drop/low.sounding", sounding("22:59:59", "4.6", day: "2026-10-06"))
+      io.save("drop/a.sounding", sounding("09:00"))
     })
 
     _ = start_command(command)
@@ -493,23 +552,15 @@ test "nor does a kill or a power cut at any instant" with scenarios {
   })
 }
 
-// The program wrote this before it kept any lows, for a MUF of 5.0 at 22:00 on 2026-10-06.
-const old_form: [u8] = embed "../test/old_plan.txt"
-
 test "a plan file of the old form opens, with its sounding as the only one remembered"
     with scenarios {
   with_example_net(() => {
     write_file("plan.txt", old_form)
     process = start_watching()
-    send_a()
+    send("09:00", "9.0")
     expect rows()[22] == "3815 1995 4250 1" and rows().count(row => row.ends_with(" 7650 0")) == 23
     stop(process)
   })
-}
-
-// A config's entry that schedules a channel.
-fn check_in(khz: Str, from_hour: Int, to_hour: Int) -> Text {
-  "\{\"khz\": {khz}, \"from_hour\": {from_hour}, \"to_hour\": {to_hour}, \"scheduled\": true}"
 }
 
 // Writes the example's config with more entries after its own channels.
@@ -527,7 +578,7 @@ test "a scheduled hour keeps its channel, even if a higher one fits" with scenar
   with_example_net(() => {
     add_channels([check_in("3815", 19, 21)])
     process = start_watching()
-    send_a()
+    send("09:00", "9.0")
     expect rows()[19..21].all(row => row == "3815 5330.5 7650 0 scheduled")
     expect rows()[18] == "5330.5 3815 7650 0" and rows()[21] == "5330.5 3815 7650 0"
     expect process.stderr().lines().last()
@@ -539,8 +590,8 @@ test "a scheduled hour keeps its channel, even if a higher one fits" with scenar
 test "an estimate from earlier days doesn't move a check-in" with scenarios {
   with_example_net(() => {
     first = start_watching()
-    send("10-06T22:00:00", "5.0")
-    send_a()
+    send("22:00", "5.0", day: "2026-10-06")
+    send("09:00", "9.0")
 
     second = restart_adding(first, check_in("5330.5", 22, 1))
     expect rows()[22] == "5330.5 3815 4250 1 scheduled doubtful"
@@ -554,8 +605,8 @@ test "an estimate from earlier days doesn't move a check-in" with scenarios {
 test "a schedule replaces a doubtful primary, and leaves no trace once it's off" with scenarios {
   with_example_net(() => {
     var process = start_watching()
-    send("10-06T07:00:00", "4.0")
-    send_a()
+    send("07:00", "4.0", day: "2026-10-06")
+    send("09:00", "9.0")
     expect rows()[7] == "3815 none 3400 1 doubtful"
     at_first = read_file("plan.txt")
 
@@ -571,7 +622,7 @@ test "a scheduled entry licenses its channel for its own hours" with scenarios {
   with_example_net(() => {
     add_channels([check_in("4450", 9, 10)])
     process = start_watching()
-    send_a()
+    send("09:00", "9.0")
     expect rows()[9] == "4450 7195 7650 0 scheduled" and rows()[10] == "7195 5330.5 7650 0"
     stop(process)
   })
@@ -581,11 +632,11 @@ test "a check-in moves while its channel is above the working limit" with scenar
   with_example_net(() => {
     add_channels([check_in("5330.5", 19, 21)])
     process = start_watching()
-    send_a()
+    send("09:00", "9.0")
     expect rows()[19] == "5330.5 3815 7650 0 scheduled"
-    send("10-07T09:15:00", "5.0")
+    send("09:15", "5.0")
     expect rows()[19] == "3815 1995 4250 0 moved"
-    send("10-07T09:30:00", "9.0")
+    send("09:30", "9.0")
     expect rows()[19] == "5330.5 3815 7650 0 scheduled"
     stop(process)
   })
@@ -595,13 +646,13 @@ test "a check-in that's just out of reach says that it moved, and the log doesn'
   with_example_net(() => {
     add_channels([check_in("5330.5", 19, 21)])
     process = start_watching()
-    send("10-07T09:00:00", "6.271")
+    send("09:00", "6.271")
     expect rows()[19..21].all(row => row == "3815 1995 5330 0 moved")
     expect rows()[21] == "3815 1995 5330 0"
     expect process.stderr().lines().last()
       == `warn: replanned channels="00-06 3815/1995, 06-18 3815/none, 18-24 3815/1995" limit_khz=5330`
 
-    send("10-07T09:15:00", "6.272")
+    send("09:15", "6.272")
     expect rows()[19..21].all(row => row == "5330.5 3815 5331 0 scheduled")
     stop(process)
   })
@@ -611,9 +662,9 @@ test "a check-in says that it moved even if it has no channel, or a doubtful one
   with_example_net(() => {
     add_channels([check_in("5330.5", 7, 8)])
     process = start_watching()
-    send("10-06T07:00:00", "4.0")
+    send("07:00", "4.0", day: "2026-10-06")
     expect rows()[7] == "none none 3400 0 moved"
-    send("10-07T09:00:00", "5.0")
+    send("09:00", "5.0")
     expect rows()[7] == "3815 none 3400 1 moved doubtful"
     stop(process)
 
@@ -636,7 +687,7 @@ test "scheduled entries may share an hour only if they have one frequency" with 
 
     add_channels([night, check_in("3815", 1, 3)])
     process = start_watching()
-    send_a()
+    send("09:00", "9.0")
     expect rows()[1] == "3815 5330.5 7650 0 scheduled"
     stop(process)
   })
@@ -653,15 +704,15 @@ test "it doesn't start if `scheduled` isn't true or false" with scenarios {
 test "a malformed, late or postdated file is set aside, and a repeat isn't" with scenarios {
   with_machine(() => {
     process = start_watching()
-    deliver("a", scaled("09:15"))
-    deliver("again", scaled("09:15"))
-    deliver("bad", scaled("09:30", muf: "999.9"))
-    deliver("late", scaled("09:00", muf: "6.0"))
-    deliver("ahead", scaled("13:00", muf: "6.0"))
-    expect has(accepted, "again") and planned() == "7195 5357"
+    deliver("a", sounding("09:15"))
+    deliver("again", sounding("09:15"))
+    deliver("bad", sounding("09:30", "999.9"))
+    deliver("late", sounding("09:00", "6.0"))
+    deliver("ahead", sounding("13:00", "6.0", day: "2027-01-07"))
+    expect has(accepted, "again") and rows()[23] == "7195 5357 7650 0"
     expect reason_for("bad") == "its MUF isn't 0.001 to 300 MHz, in at most three places\n"
     expect reason_for("late")
-      == "it's no newer than the last accepted sounding, of 2027-01-07T09:15:00Z\n"
+      == "it's no newer than the last accepted sounding, of 2026-10-07T09:15:00Z\n"
     expect reason_for("ahead") == "it's dated in the future\n"
     stop(process)
   })
@@ -670,15 +721,15 @@ test "a malformed, late or postdated file is set aside, and a repeat isn't" with
 test "a file that's written a byte at a time is read only when it's whole" with scenarios {
   with_machine(() => {
     process = start_watching()
-    whole = scaled("09:00", muf: "19.8")
+    whole = sounding("09:00", "19.8", fo_f2: "6.0", fo_e: "2.0")
     for size in 0..whole.size {
       deliver("a", whole[..size])
       wait(5s)
-      expect has("drop", "a") and planned() is none
+      expect has("drop", "a") and rows().is_empty()
     }
 
     deliver("a", whole)
-    expect has(accepted, "a") and planned() == "7195 5357"
+    expect has(accepted, "a") and rows()[23] == "7195 5357 16830 0"
     stop(process)
   })
 }
@@ -686,8 +737,8 @@ test "a file that's written a byte at a time is read only when it's whole" with 
 test "an abandoned file is set aside after a minute, and holds up no others" with scenarios {
   with_machine(() => {
     process = start_watching()
-    deliver("a", scaled("09:00").trim())
-    deliver("b", scaled("09:15"))
+    deliver("a", sounding("09:00").trim())
+    deliver("b", sounding("09:15"))
     expect has(accepted, "b")
 
     wait(55s)
@@ -703,13 +754,13 @@ test "a writer that keeps its file open may pause for as long as it likes" with 
     process = start_watching()
     main_host().run_function(() => {
       file = io.open_to_write("drop/a.sounding")
-      file.add(scaled("09:00")[..30])
+      file.add(sounding("09:00")[..30])
       wait(5m)
-      file.add(scaled("09:00")[30..])
+      file.add(sounding("09:00")[30..])
     })
 
     wait(1s)
-    expect has(accepted, "a") and planned() == "7195 5357"
+    expect has(accepted, "a") and rows()[23] == "7195 5357 7650 0"
     stop(process)
   })
 }
@@ -719,13 +770,13 @@ test "a writer may correct its file before it closes it" with scenarios {
     process = start_watching()
     main_host().run_function(() => {
       file = io.open_to_write("drop/a.sounding")
-      file.add(scaled("09:00", muf: "9.0"))
+      file.add(sounding("09:00"))
       wait(1s)
-      file.write_at(0, scaled("09:00", muf: "6.0"))
+      file.write_at(0, sounding("09:00", "6.0"))
     })
 
     wait(1s)
-    expect has(accepted, "a") and planned() == "3815 none"
+    expect has(accepted, "a") and rows()[23] == "3815 none 5100 0"
     stop(process)
   })
 }
@@ -733,8 +784,13 @@ test "a writer may correct its file before it closes it" with scenarios {
 test "whatever an open file has so far, the verdict is on what it's closed with" with scenarios {
   with_machine(() => {
     process = start_watching()
-    whole = "{scaled("09:00", muf: "6.0")}foEs 4.1\n"
-    draft = each(whole, scaled("09:00"), scaled("09:00", muf: "-"), scaled("23:00"))
+    whole = "{sounding("09:00", "6.0", fo_e: "2.0")}foEs 4.1\n"
+    draft = each(
+      whole,
+      sounding("09:00", "9.0", fo_e: "2.0"),
+      sounding("09:00", "-", fo_e: "2.0"),
+      sounding("23:00", day: "2027-01-07"),
+    )
     main_host().run_function(() => {
       file = io.open_to_write("drop/a.sounding")
       for byte in draft.bytes {
@@ -747,7 +803,7 @@ test "whatever an open file has so far, the verdict is on what it's closed with"
 
     wait(1s)
     stop(process)
-    expect filed(accepted) == [whole] and planned() == "3815 none"
+    expect filed(accepted) == [whole] and rows()[23] == "3815 none 5100 0"
     expect process.stderr().count("file=") == 1
   })
 }
@@ -758,8 +814,8 @@ test "a sounding that's never closed is taken after a minute, and keeps its turn
     trailer = each("", "# all is well\n")
     main_host().run_function(() => {
       file = io.open_to_write("drop/a.sounding")
-      file.add(scaled("09:00"))
-      io.save("drop/b.sounding", scaled("09:15", muf: "6.0"))
+      file.add(sounding("09:00"))
+      io.save("drop/b.sounding", sounding("09:15", "6.0"))
       for seconds in 5..=75 by 5 {
         wait(5s)
         if seconds < 60 {
@@ -772,7 +828,7 @@ test "a sounding that's never closed is taken after a minute, and keeps its turn
       expect io.list_names("drop").join(" ") == ".keep accepted"
     })
 
-    expect has(accepted, "a") and has(accepted, "b") and planned() == "3815 none"
+    expect has(accepted, "a") and has(accepted, "b") and rows()[23] == "3815 none 5100 0"
     stop(process)
   })
 }
@@ -782,22 +838,19 @@ test "an open file's minute starts again when its sounding changes" with scenari
     process = start_watching()
     main_host().run_function(() => {
       file = io.open_to_write("drop/a.sounding")
-      file.add(sounded("09:00", "2.8", "6.0", "19.0"))
+      file.add(sounding("09:00", "19.0", fo_f2: "6.0", fo_e: "2.8"))
       wait(50s)
-      file.write_at(0, sounded("09:00", "2.8", "6.0", "15.0"))
+      file.write_at(0, sounding("09:00", "15.0", fo_f2: "6.0", fo_e: "2.8"))
       wait(50s)
       expect io.exists("drop/a.sounding")
       wait(30s)
       expect io.exists("drop/accepted/2027-01-07/a.sounding")
     })
 
-    expect has_plan(12_750, "10200 7195")
+    expect working_limit() == 12_750 and rows()[9] == "10200 7195 12750 0"
     stop(process)
   })
 }
-
-// A sounding of 2026-10-07, with no foE and a foF2 of 3.0.
-fn plain(clock: Str, muf: Str) -> Text { sounded(clock, "none", "3.0", muf) }
 
 // Waits out the minute of an open a.sounding, and runs `act` at each instant between the save of
 // its plan and its move. Returns false in the runs that have chosen some other instant.
@@ -809,7 +862,7 @@ fn act_before_the_move(act: concurrent fn()) -> Bool {
     5s,
     () => wait(2s),
     _ => {
-      is_in_time = planned() is not none and not has(accepted, "a")
+      is_in_time = not rows().is_empty() and not has(accepted, "a")
       if is_in_time { act() }
       is_in_time
     },
@@ -826,7 +879,7 @@ test "a file that has set the plan is accepted, though half a line is added to i
     is_killed = each(false, true)
     was_added_to = main_host().run_function(() => {
       file = io.open_to_write("drop/a.sounding")
-      file.add(plain("09:00", "4.0"))
+      file.add(sounding("09:00", "4.0"))
       act_before_the_move(() => {
         if is_killed { kill() }
         file.add("hmF2 2")
@@ -837,7 +890,7 @@ test "a file that has set the plan is accepted, though half a line is added to i
     if is_killed { process = start_watching() }
     wait(1s)
     stop(process)
-    expect filed(accepted) == ["{plain("09:00", "4.0")}hmF2 2"]
+    expect filed(accepted) == ["{sounding("09:00", "4.0")}hmF2 2"]
     expect left_in_drop() == ".keep accepted" and rows()[9] == "none none 3400 0"
   })
 }
@@ -847,8 +900,8 @@ test "so it is if that line is finished later, with another sounding waiting" wi
     process = start_watching()
     was_added_to = main_host().run_function(() => {
       file = io.open_to_write("drop/a.sounding")
-      file.add(plain("09:00", "4.0"))
-      io.save("drop/b.sounding", plain("09:15", "9.0"))
+      file.add(sounding("09:00", "4.0"))
+      io.save("drop/b.sounding", sounding("09:15", "9.0"))
       if not act_before_the_move(() => file.add("hmF2 2")) { return false }
       wait(2s)
       file.add("50\n")
@@ -856,7 +909,7 @@ test "so it is if that line is finished later, with another sounding waiting" wi
     })
 
     if not was_added_to { return }
-    deliver("c", plain("10:00", "9.0"))
+    deliver("c", sounding("10:00", "9.0"))
     stop(process)
     expect archived(accepted) == "a.sounding b.sounding c.sounding"
     expect left_in_drop() == ".keep accepted" and rows()[9] == "3815 none 3400 1 doubtful"
@@ -872,12 +925,12 @@ test "an open file that grows faster than it can be moved is taken after a minut
     set_disk_fault(:slow(300ms))
     main_host().run_function(() => {
       file = io.open_to_write("drop/a.sounding", durable: false)
-      file.add(plain("09:00", "9.0"))
+      file.add(sounding("09:00", "9.0"))
       for tick in 1..=320 {
         wait(250ms)
         file.add("h\n")
         if tick == 20 {
-          io.save("drop/b.sounding", plain("09:15", "5.0"), durable: false)
+          io.save("drop/b.sounding", sounding("09:15", "5.0"), durable: false)
         }
 
         if tick == 200 { expect left_in_drop() == ".keep a.sounding b.sounding" }
@@ -902,9 +955,9 @@ test "no verdict is put off by further lines, however they're added" with scenar
     main_host().run_function(() => {
       var kept = List<io.File>()
       file = io.open_to_write("drop/a.sounding", durable: false)
-      file.add(plain("09:00", muf))
+      file.add(sounding("09:00", muf))
       if stays_open { kept.push(file) } else { file.close() }
-      io.save("drop/b.sounding", plain("09:15", "5.0"), durable: false)
+      io.save("drop/b.sounding", sounding("09:15", "5.0"), durable: false)
       for _ in 0..if stays_open { 320 } else { 80 } {
         wait(250ms)
         path = waiting_path("a") else continue
@@ -927,7 +980,7 @@ test "no further line starts an open file's minute again, at whatever instant it
     (first_part, rest) = each(("h\n", ""), ("hmF2 2", "50\n"))
     main_host().run_function(() => {
       file = io.open_to_write("drop/a.sounding")
-      file.add(plain("09:00", muf))
+      file.add(sounding("09:00", muf))
       wait(59s)
       operation = each(1..=100)
       (_, added) =
@@ -949,8 +1002,8 @@ test "a sounding keeps its turn while a line is being added, but not once it's l
     (is_finished, start, pause) = (each(false, true), each(1s, 55s, 59s), each(1ms, 400ms))
     main_host().run_function(() => {
       file = io.open_to_write("drop/a.sounding")
-      file.add(plain("09:00", "9.0"))
-      io.save("drop/b.sounding", plain("09:15", "5.0"))
+      file.add(sounding("09:00", "9.0"))
+      io.save("drop/b.sounding", sounding("09:15", "5.0"))
       process = start_watching()
       wait(start)
       for _ in 0..20 {
@@ -974,13 +1027,6 @@ test "a sounding keeps its turn while a line is being added, but not once it's l
   })
 }
 
-fn accepted_in_log(process: HostProcess) -> Text {
-  log = process.stderr()
-  log.lines()
-    .filter_map(line => line.strip_prefix(`info: accepted file="`)?.first_bytes(1))
-    .join(" ")
-}
-
 test "a backlog of open files takes one minute, and one that's overwritten starts again"
     with scenarios {
   with_example_net(() => {
@@ -994,14 +1040,14 @@ test "a backlog of open files takes one minute, and one that's overwritten start
         ("a", "09:45"),
       ]) {
         files.push(io.open_to_write("drop/{name}.sounding"))
-        files[files.size - 1].add(plain(clock, if name == "a" { "5.0" } else { "9.0" }))
+        files[files.size - 1].add(sounding(clock, if name == "a" { "5.0" } else { "9.0" }))
       }
 
       process = start_watching()
       wait(50s)
       expect left_in_drop() == ".keep a.sounding b.sounding c.sounding d.sounding"
       if is_overwritten {
-        files[2].write_at(0, plain("09:30", "8.0"))
+        files[2].write_at(0, sounding("09:30", "8.0"))
         wait(50s)
         expect archived(accepted) == "c.sounding d.sounding"
       }
@@ -1041,8 +1087,8 @@ test "each open file is taken when its own minute is over and the older ones hav
           age = tick - begins[index]
           if age == 0 { files[index] = io.open_to_write("drop/{index}.sounding") }
           file = files.get(index) else continue
-          if age == 0 { file.add(plain("0{index}:00", "9.0")) }
-          if writer.overwrites == age { file.write_at(0, plain("0{index}:00", "8.0")) }
+          if age == 0 { file.add(sounding("0{index}:00", "9.0")) }
+          if writer.overwrites == age { file.write_at(0, sounding("0{index}:00", "8.0")) }
           if writer.closes == age { _ = files.swap_remove(index) }
         }
 
@@ -1064,14 +1110,14 @@ test "each open file is taken when its own minute is over and the older ones hav
 test "a file that can't be read holds up no others, and is set aside in the end" with scenarios {
   with_machine(() => {
     process = start_watching()
-    deliver("a", scaled("09:00") + "\n".repeat(1 << 20))
-    expect planned() is none
-    deliver("b", scaled("09:15", muf: "6.0"))
+    deliver("a", sounding("09:00") + "\n".repeat(1 << 20))
+    expect rows().is_empty()
+    deliver("b", sounding("09:15", "6.0"))
     expect has(accepted, "b") and has("drop", "a")
 
     wait(70s)
     expect reason_for("a") is some(reason) and reason.starts_with("it can't be read: ")
-    expect planned() == "3815 none"
+    expect rows()[23] == "3815 none 5100 0"
     stop(process)
   })
 }
@@ -1079,15 +1125,15 @@ test "a file that can't be read holds up no others, and is set aside in the end"
 test "a restart remembers the last accepted sounding, and takes up a new licence" with scenarios {
   with_machine(() => {
     first = start_watching()
-    deliver("a", scaled("09:00"))
-    deliver("b", scaled("09:15", fo_f2: "2.0"))
+    deliver("a", sounding("09:00", "9.0", fo_f2: "6.0", fo_e: "2.0"))
+    deliver("b", sounding("09:15", "9.0", fo_f2: "2.0", fo_e: "2.0"))
     stop(first)
 
     write_file("net.json", net_json.replace("7195", "7100"))
-    deliver("c", scaled("09:30", fo_f2: "2.0", muf: "5.0"))
+    deliver("c", sounding("09:30", "5.0", fo_f2: "2.0", fo_e: "2.0"))
     second = start_watching()
     wait(1s)
-    expect has(rejected, "c") and planned() == "7100 5357"
+    expect has(rejected, "c") and rows()[23] == "7100 5357 7650 0"
     stop(second)
   })
 }
@@ -1095,12 +1141,12 @@ test "a restart remembers the last accepted sounding, and takes up a new licence
 test "it leaves a plan file alone if its remembered MUFs can't be read" with scenarios {
   with_machine(() => {
     first = start_watching()
-    deliver("a", scaled("09:00"))
+    deliver("a", sounding("09:00"))
     stop(first)
 
-    damaged = (read_file("plan.txt") else panic("the plan file is missing")).replace("Z 9.0", "Z ?")
+    damaged = plan_text().replace("Z 9.0", "Z ?")
     write_file("plan.txt", damaged)
-    deliver("b", scaled("09:15"))
+    deliver("b", sounding("09:15"))
     expect run_command(command) == CommandResult {
       exit_code: 1,
       stderr: "error: the plan file's remembered MUFs are damaged at line 35\n",
@@ -1121,7 +1167,7 @@ test "a second copy refuses to start" with scenarios {
 
 // The command for another replanner, which has a good sounding of 09:15 waiting in its own folder.
 fn rival_command(plan_path: Str) -> Text {
-  write_file("other/b.sounding", sounded("09:15", "2.8", "6.0", "8.0"))
+  write_file("other/b.sounding", sounding("09:15", "8.0", fo_f2: "6.0", fo_e: "2.8"))
   "--config net.json --drop other --plan-folder . --plan {plan_path}"
 }
 
@@ -1141,7 +1187,9 @@ test "a second replanner can't have the same plan until the first has ended" wit
     expect first.wait_for_exit(1s) is not none
     second = start_command(rival_command("link"))
     wait(1s)
-    expect has("other/accepted/2027-01-07", "b") and has_plan(6800, "5330.5 3815")
+    expect has("other/accepted/2027-01-07", "b")
+      and working_limit() == 6800
+      and rows()[9] == "5330.5 3815 6800 0"
     stop(second)
   })
 }
@@ -1177,11 +1225,13 @@ test "only one replanner gets a plan, by any path and whenever the other starts"
     wait(1s)
     if second.exit_code() is none {
       expect not had_plan and first.exit_code() == 1 and first.stderr().contains("has the plan")
-      expect has("drop", "a") and has_plan(6800, "5330.5 3815")
+      expect has("drop", "a") and working_limit() == 6800 and rows()[9] == "5330.5 3815 6800 0"
       stop(second)
     } else {
       expect second.exit_code() == 1 and second.stderr().contains("has the plan")
-      expect archived("other") == "b.sounding" and has_plan(7650, "7195 5330.5")
+      expect archived("other") == "b.sounding"
+        and working_limit() == 7650
+        and rows()[9] == "7195 5330.5 7650 0"
       stop(first)
     }
   })
@@ -1209,7 +1259,9 @@ test "a replanner whose lock no longer covers the plan doesn't write it" with sc
 
     deliver("a", good_morning)
     expect first.exit_code() == 1 and first.stderr().contains("lock file was removed")
-    expect has_plan(6800, "5330.5 3815") and waiting_path("a") is not none
+    expect working_limit() == 6800
+      and rows()[9] == "5330.5 3815 6800 0"
+      and waiting_path("a") is not none
     stop(second)
   })
 }
@@ -1220,7 +1272,7 @@ test "different plans may share a folder" with scenarios {
     other_plan = each("plan", "plan.txt.lock", "p".repeat(255))
     second = start_command(rival_command(other_plan))
     deliver("a", good_morning)
-    expect has_plan(7650, "7195 5330.5")
+    expect working_limit() == 7650 and rows()[9] == "7195 5330.5 7650 0"
     expect read_file(other_plan) is some(text) and text.contains("working limit of 6800 kHz")
     stop(first)
     stop(second)
@@ -1338,28 +1390,23 @@ test "no link leads a sounding out of the drop folder" with scenarios {
     write_file("away/.keep", "")
     process = start_watching()
     main_host().run_function(() => file_details.make_symlink("../away", "drop/{archive}"))
-    deliver("a", scaled("09:00", muf: muf))
+    deliver("a", sounding("09:00", muf))
     expect process.exit_code() == 1 and run_command(command).exit_code == 1
     expect archived("away") == "" and waiting_path("a") is not none
   })
 }
 
-fn archived(folder: Str) -> Text {
-  names = main_host().run_function(() => io.list_names(system.any_path(folder)))
-  names.filter(name => not name.starts_with(".")).join(" ")
-}
-
 test "whatever fails, a restart ends with the same verdicts and the same plan" with scenarios {
   with_machine(() => {
     first = start_watching()
-    deliver("a", scaled("09:00"))
+    deliver("a", sounding("09:00", "9.0", fo_f2: "6.0", fo_e: "2.0"))
     stop(first)
     old_plan = read_file("plan.txt")
 
     // d is within the rate of b, but not of c.
-    deliver("b", scaled("09:15", fo_f2: "4.5", muf: "7.0"))
-    deliver("c", scaled("09:16", fo_f2: "9.0"))
-    deliver("d", scaled("09:30", fo_f2: "3.0", muf: "5.0"))
+    deliver("b", sounding("09:15", "7.0", fo_f2: "4.5", fo_e: "2.0"))
+    deliver("c", sounding("09:16", "9.0", fo_f2: "9.0", fo_e: "2.0"))
+    deliver("d", sounding("09:30", "5.0", fo_e: "2.0"))
     simulate(() => {
       process = start_command(command)
       wait(2s)
@@ -1368,16 +1415,16 @@ test "whatever fails, a restart ends with the same verdicts and the same plan" w
     })
 
     // Even before the restart, the plan is whole, and fits the sounding that it names.
-    plan_text = read_file("plan.txt") else panic("the plan is gone")
-    expect plan_text == old_plan
-      or (plan_text.contains("MUF  7.000") and planned() == "5357 3815")
-      or (plan_text.contains("MUF  5.000") and planned() == "3815 none")
+    saved = plan_text()
+    expect saved == old_plan
+      or (saved.contains("MUF  7.000") and rows()[23] == "5357 3815 5950 0")
+      or (saved.contains("MUF  5.000") and rows()[23] == "3815 none 4250 0")
 
     last = start_watching()
     wait(1s)
     stop(last)
     power_loss()
-    expect planned() == "3815 none"
+    expect rows()[23] == "3815 none 4250 0"
     expect archived(accepted) == "a.sounding b.sounding d.sounding"
     expect archived(rejected) == "c.sounding c.sounding.reason"
     expect left_in_drop() == ".keep accepted rejected"
@@ -1386,28 +1433,16 @@ test "whatever fails, a restart ends with the same verdicts and the same plan" w
   })
 }
 
-// Returns the contents of each file in an archive, in the order of their names.
-fn filed(folder: Str) -> List<Text> {
-  names = main_host().run_function(() => io.list_names(system.any_path(folder)))
-  names.filter_map(name => read_file("{folder}/{name}"))
-}
-
-// Replaces a file at one stroke, as a sounder that always uses the same name does.
-fn rename_onto(name: Str, contents: Str) {
-  write_file("drop/.draft", contents)
-  main_host().run_function(() => io.rename("drop/.draft", "drop/{name}.sounding", durable: false))
-}
-
 test "a name that's reused at any instant gets no file another's verdict" with scenarios {
   with_machine(() => {
     is_like_nfs = each(false, true)
     main_host().edit_disk(disk => { disk.supports_new_renames = not is_like_nfs })
     process = start_watching()
-    deliver("latest", scaled("09:00"))
-    deliver("wrong", scaled("09:01", fo_f2: "2.0"))
+    deliver("latest", sounding("09:00", "9.0", fo_f2: "6.0"))
+    deliver("wrong", sounding("09:01", "9.0", fo_f2: "2.0"))
     var kept = filed(accepted), set_aside = filed(rejected)
 
-    (good, bad) = (scaled("09:15", muf: "6.0"), scaled("09:16", fo_f2: "2.0"))
+    (good, bad) = (sounding("09:15", "6.0", fo_f2: "6.0"), sounding("09:16", "9.0", fo_f2: "2.0"))
     (first, second) = each((good, bad), (bad, good))
     rename_onto("latest", first)
     operation = each(1..=80)
@@ -1418,7 +1453,7 @@ test "a name that's reused at any instant gets no file another's verdict" with s
     stop(process)
 
     // The first may be replaced before it's held, and then it has no effect at all.
-    is_good_judged = process.stderr().contains("taken=\"2027-01-07T09:15:00Z\"")
+    is_good_judged = process.stderr().contains("taken=\"2026-10-07T09:15:00Z\"")
     is_bad_judged = process.stderr().contains("rejected file=\"latest.sounding\"")
     last_sent = if replaced is none { first } else { second }
     expect if last_sent == good { is_good_judged } else { is_bad_judged }
@@ -1429,7 +1464,7 @@ test "a name that's reused at any instant gets no file another's verdict" with s
     }
 
     expect filed(accepted) == kept and filed(rejected) == set_aside
-    expect planned() == if is_good_judged { "3815 none" } else { "7195 5357" }
+    expect rows()[23] == if is_good_judged { "3815 none 5100 0" } else { "7195 5357 7650 0" }
     expect left_in_drop() == ".keep accepted rejected"
   })
 }
@@ -1437,7 +1472,7 @@ test "a name that's reused at any instant gets no file another's verdict" with s
 test "a sounding that was planned from outlives a crash and the reuse of its name" with scenarios {
   with_machine(() => {
     _ = start_watching()
-    (first, second) = (scaled("09:00"), scaled("09:15", muf: "6.0"))
+    (first, second) = (sounding("09:00"), sounding("09:15", "6.0"))
     rename_onto("latest", first)
     (operation, cuts_power) = (each(1..=80), each(false, true))
     (_, crashed) = sim.pause_at_file_operation(
@@ -1452,13 +1487,13 @@ test "a sounding that was planned from outlives a crash and the reuse of its nam
     if operation == 80 { expect crashed is none }  // So no operation was left out.
     if crashed is none { return }
 
-    was_planned = planned() is not none
+    was_planned = not rows().is_empty()
     rename_onto("latest", second)
     process = start_watching()
     wait(70s)
     stop(process)
     expect filed(accepted) == [first, second] or (filed(accepted) == [second] and not was_planned)
-    expect planned() == "3815 none" and left_in_drop() == ".keep accepted"
+    expect rows()[23] == "3815 none 5100 0" and left_in_drop() == ".keep accepted"
   })
 }
 
@@ -1466,7 +1501,7 @@ test "a verdict is in the log, whenever the program is killed" with scenarios {
   with_machine(() => {
     first = start_watching()
     (verdict, muf) = each(("accepted", "9.0"), ("rejected", "999.9"))
-    rename_onto("a", scaled("09:00", muf: muf))
+    rename_onto("a", sounding("09:00", muf))
     operation = each(1..=100)
     (_, killed) = sim.pause_at_file_operation(operation, 1s, () => wait(1s), _ => kill())
     if operation == 100 { expect killed is none }  // So no operation was left out.
@@ -1482,7 +1517,7 @@ test "a verdict is in the log, whenever the program is killed" with scenarios {
 test "a file may be withdrawn at any instant" with scenarios {
   with_machine(() => {
     process = start_watching()
-    rename_onto("a", scaled("09:00"))
+    rename_onto("a", sounding("09:00"))
     operation = each(1..=80)
     (_, withdrawn) = sim.pause_at_file_operation(
       operation,
@@ -1498,22 +1533,16 @@ test "a file may be withdrawn at any instant" with scenarios {
     if operation == 80 { expect withdrawn is none }  // So no operation was left out.
     wait(1s)
     stop(process)
-    expect has(accepted, "a") == (withdrawn != true) and (planned() is none) == (withdrawn == true)
+    expect has(accepted, "a") == (withdrawn != true) and rows().is_empty() == (withdrawn == true)
   })
-}
-
-// Returns the path of a file that hasn't been filed yet, whether or not it's held.
-fn waiting_path(name: Str) -> Text? {
-  found = try left_in_drop().words().first_where(word => word.ends_with("{name}.sounding"))
-  "drop/{found}"
 }
 
 test "a sounding that's added to at any instant keeps its turn" with scenarios {
   with_machine(() => {
     // A bad b would pass if it were judged first, and a good one would make a look late.
     is_b_good = each(false, true)
-    deliver("a", scaled("09:00"))
-    deliver("b", scaled("09:15", fo_f2: if is_b_good { "6.0" } else { "2.0" }, muf: "6.0"))
+    deliver("a", sounding("09:00", "9.0", fo_f2: "6.0"))
+    deliver("b", sounding("09:15", "6.0", fo_f2: if is_b_good { "6.0" } else { "2.0" }))
     process = start_command(command)
     operation = each(1..=200)
     (_, changed) = sim.pause_at_file_operation(
@@ -1531,9 +1560,11 @@ test "a sounding that's added to at any instant keeps its turn" with scenarios {
     wait(1s)
     stop(process)
     if is_b_good {
-      expect archived(accepted) == "a.sounding b.sounding" and planned() == "3815 none"
+      expect archived(accepted) == "a.sounding b.sounding" and rows()[23] == "3815 none 5100 0"
     } else {
-      expect archived(accepted) == "a.sounding" and has(rejected, "b") and planned() == "7195 5357"
+      expect archived(accepted) == "a.sounding"
+        and has(rejected, "b")
+        and rows()[23] == "7195 5357 7650 0"
     }
   })
 }
@@ -1542,10 +1573,10 @@ test "whatever is added to a file, and whenever, it's accepted just if its MUF i
     with scenarios {
   set_time_limit(120s)
   with_machine(() => {
-    deliver("a", plain("09:00", "4.0"))
-    deliver("b", plain("09:15", "9.0"))
+    deliver("a", sounding("09:00", "4.0"))
+    deliver("b", sounding("09:15", "9.0"))
     var process = start_command(command)
-    added = each("h\n", "hmF2 2", "MUF 5.0\n", plain("09:05", "5.0"), "h".repeat(1 << 20) + "\n")
+    added = each("h\n", "hmF2 2", "MUF 5.0\n", sounding("09:05", "5.0"), "h".repeat(1 << 20) + "\n")
     operation = each(1..=150)
     (_, found) = sim.pause_at_file_operation(
       operation,
@@ -1579,9 +1610,9 @@ test "a copy that's spoiled before it's judged is rejected, whenever the program
     with scenarios {
   with_machine(() => {
     _ = start_watching()
-    deliver("a", scaled("09:00"))
+    deliver("a", sounding("09:00"))
     (added, delay) = each(("hmF2 2", 59s), ("MUF 5.0\n", 0s))
-    rename_onto("copy", scaled("09:00") + added)
+    rename_onto("copy", sounding("09:00") + added)
     if delay > 0s { wait(delay) }
     operation = each(1..=100)
     (_, killed) = sim.pause_at_file_operation(operation, 1s, () => wait(2s), _ => kill())
@@ -1599,7 +1630,7 @@ test "soundings that are sent in order at any instant are judged in order" with 
   with_machine(() => {
     // The last may reuse a name that's already being dealt with.
     last_name = each("z", "latest")
-    deliver("latest", scaled("09:00"))
+    deliver("latest", sounding("09:00"))
     process = start_command(command)
     operation = each(1..=200)
     (_, sent) = sim.pause_at_file_operation(
@@ -1607,8 +1638,8 @@ test "soundings that are sent in order at any instant are judged in order" with 
       1s,
       () => wait(1s),
       _ => {
-        rename_onto("b", scaled("09:15"))
-        rename_onto(last_name, scaled("09:30", muf: "6.0"))
+        rename_onto("b", sounding("09:15"))
+        rename_onto(last_name, sounding("09:30", "6.0"))
       },
     )
 
@@ -1616,7 +1647,7 @@ test "soundings that are sent in order at any instant are judged in order" with 
     if sent is none { return }
     wait(1s)
     stop(process)
-    expect has(accepted, "b") and planned() == "3815 none"
+    expect has(accepted, "b") and rows()[23] == "3815 none 5100 0"
     expect left_in_drop() == ".keep accepted"
   })
 }
@@ -1624,7 +1655,7 @@ test "soundings that are sent in order at any instant are judged in order" with 
 test "a signal lets it finish the sounding in hand, and no more" with scenarios {
   with_machine(() => {
     for name, clock in Map.of_pairs([("a", "09:00"), ("b", "09:15"), ("c", "09:30")]) {
-      write_file("drop/{name}.sounding", scaled(clock))
+      write_file("drop/{name}.sounding", sounding(clock))
     }
 
     process = start_command(command)
@@ -1651,10 +1682,10 @@ test "a file is filed under the UTC day that it's moved" with scenarios {
   with_machine(() => {
     process = start_watching()
     move_clock(12h - 1m)
-    deliver("a", scaled("09:00"))
+    deliver("a", sounding("09:00", "9.0", fo_f2: "6.0"))
     move_clock(1m)
-    deliver("b", scaled("09:15"))
-    deliver("c", scaled("09:16", fo_f2: "2.0"))
+    deliver("b", sounding("09:15", "9.0", fo_f2: "6.0"))
+    deliver("c", sounding("09:16", "9.0", fo_f2: "2.0"))
     expect has(accepted, "a")
       and has("drop/accepted/2027-01-08", "b")
       and has("drop/rejected/2027-01-08", "c")
@@ -1662,25 +1693,21 @@ test "a file is filed under the UTC day that it's moved" with scenarios {
   })
 }
 
-fn left_in_drop() -> Text {
-  main_host().run_function(() => io.list_names("drop")).join(" ")
-}
-
 test "a full disk stops it, and the sounding waits for the next run" with scenarios {
   with_machine(() => {
     first = start_watching()
-    deliver("a", scaled("09:00"))
+    deliver("a", sounding("09:00", "9.0", fo_f2: "6.0"))
     stop(first)
 
-    deliver("b", scaled("09:15", muf: "6.0"))
+    deliver("b", sounding("09:15", "6.0", fo_f2: "6.0"))
     set_disk_fault(:full)
     expect run_command(command).exit_code == 1
-    expect has("drop", "b") and planned() == "7195 5357"
+    expect has("drop", "b") and rows()[23] == "7195 5357 7650 0"
 
     set_disk_fault(:ok)
     second = start_watching()
     wait(1s)
-    expect has(accepted, "b") and planned() == "3815 none"
+    expect has(accepted, "b") and rows()[23] == "3815 none 5100 0"
     stop(second)
   })
 }
@@ -1799,15 +1826,6 @@ fn model_rows(net: Choices, heard: [Heard]) -> List<Text> {
   })
 }
 
-// Returns each hour's channels, as "primary backup".
-fn planned_hours() -> List<Text> { rows().map(row => row.words().list()[..2].join(" ")) }
-
-// Returns each hour's row, without its first column or its padding.
-fn rows() -> List<Text> {
-  text = read_file("plan.txt") else panic("the plan file is missing")
-  text.lines()[8..32].map(line => line.words().list()[1..].join(" "))
-}
-
 test "it matches a simple model, for any config and with or without restarts" (
   first_net: Choices,
   steps: Steps,
@@ -1830,7 +1848,7 @@ test "it matches a simple model, for any config and with or without restarts" (
         :unscaled(is_marked) => if is_marked { "999.9" } else { "none" }
       }
 
-      deliver("{index}", scaled(clock, "{step.fo_f2}", "{2 * step.muf}", fo_e))
+      deliver("{index}", sounding(clock, "{2 * step.muf}", "{step.fo_f2}", fo_e))
 
       is_muf_possible = 100 * step.fo_f2 <= 200 * step.muf <= net.max_muf_percent() * step.fo_f2
       is_possible = is_muf_possible and not (step.fo_e is :scaled(mhz) and mhz > step.fo_f2)
@@ -1857,7 +1875,7 @@ test "it matches a simple model, for any config and with or without restarts" (
 
       expect has(accepted, "{index}") == is_kept and has(rejected, "{index}") == not is_kept
       if heard.is_empty() {
-        expect planned() is none
+        expect rows().is_empty()
       } else {
         expect rows() == model_rows(net, heard)
       }
@@ -1909,7 +1927,7 @@ test "it matches the model over weeks, with rejections, copies, kills and new co
       }
 
       if heard.is_empty() {
-        expect planned() is none
+        expect rows().is_empty()
       } else {
         expect rows() == model_rows(net, heard)
       }
