@@ -50,6 +50,21 @@ fn stop(process: HostProcess) {
   expect process.wait_for_exit(1s) == 0
 }
 
+// Runs the test once for each file operation that the program makes in the next `span`, and calls
+// `act` just before that one, with the program paused for up to `pause`. Returns what `act` did, or
+// none in the runs where it wasn't called. `bound` has to be above the number of operations.
+fn at_each_file_operation<T>(
+  bound: Int,
+  act: concurrent fn() -> T,
+  span: Duration = 1s,
+  pause: Duration = 1s,
+) -> T? {
+  operation = each(1..=bound)
+  (_, acted) = sim.pause_at_file_operation(operation, pause, () => wait(span), _ => act())
+  if operation == bound { expect acted is none }  // So no operation was left out.
+  acted
+}
+
 // Writing the config
 
 // Writes the example's config with one more setting.
@@ -530,17 +545,8 @@ test "nor does a kill or a power cut at any instant" with scenarios {
     })
 
     _ = start_command(command)
-    (operation, cuts_power) = (each(1..=220), each(false, true))
-    (_, crashed) = sim.pause_at_file_operation(
-      operation,
-      1s,
-      () => wait(1s),
-      _ => {
-        if cuts_power { power_loss() } else { kill() }
-      },
-    )
-
-    if operation == 220 { expect crashed is none }  // So no operation was left out.
+    cuts_power = each(false, true)
+    crashed = at_each_file_operation(220, () => if cuts_power { power_loss() } else { kill() })
     if crashed is none { return }
 
     process = start_watching()
@@ -856,20 +862,13 @@ test "an open file's minute starts again when its sounding changes" with scenari
 // its plan and its move. Returns false in the runs that have chosen some other instant.
 fn act_before_the_move(act: concurrent fn()) -> Bool {
   wait(59s)
-  operation = each(1..=160)
-  (_, acted) = sim.pause_at_file_operation(
-    operation,
-    5s,
-    () => wait(2s),
-    _ => {
-      is_in_time = not rows().is_empty() and not has(accepted, "a")
-      if is_in_time { act() }
-      is_in_time
-    },
-  )
+  acted = at_each_file_operation(160, () => {
+    is_in_time = not rows().is_empty() and not has(accepted, "a")
+    if is_in_time { act() }
+    is_in_time
+  }, span: 2s, pause: 5s)
 
-  // So no operation was left out.
-  if operation == 160 { expect acted is none and has(accepted, "a") }
+  if acted is none { expect has(accepted, "a") }
   acted == true
 }
 
@@ -982,10 +981,7 @@ test "no further line starts an open file's minute again, at whatever instant it
       file = io.open_to_write("drop/a.sounding")
       file.add(sounding("09:00", muf))
       wait(59s)
-      operation = each(1..=100)
-      (_, added) =
-        sim.pause_at_file_operation(operation, 1s, () => wait(2s), _ => file.add(first_part))
-      if operation == 100 { expect added is none }  // So no operation was left out.
+      _ = at_each_file_operation(100, () => file.add(first_part), span: 2s)
       file.add(rest)
       wait(1s)
       expect has(folder, "a")
@@ -1207,20 +1203,13 @@ test "only one replanner gets a plan, by any path and whenever the other starts"
 
     write_file("drop/a.sounding", good_morning)
     first = start_command(command)
-    operation = each(1..=200)
-    (_, started) = sim.pause_at_file_operation(
-      operation,
-      5s,
-      () => wait(1s),
-      _ => {
-        had_plan = read_file("plan.txt") is not none
-        process = start_command(rival)
-        wait(1s)
-        (process, had_plan)
-      },
-    )
+    started = at_each_file_operation(200, () => {
+      had_plan = read_file("plan.txt") is not none
+      process = start_command(rival)
+      wait(1s)
+      (process, had_plan)
+    }, pause: 5s)
 
-    if operation == 200 { expect started is none }  // So no operation was left out.
     (second, had_plan) = started else return
     wait(1s)
     if second.exit_code() is none {
@@ -1445,10 +1434,7 @@ test "a name that's reused at any instant gets no file another's verdict" with s
     (good, bad) = (sounding("09:15", "6.0", fo_f2: "6.0"), sounding("09:16", "9.0", fo_f2: "2.0"))
     (first, second) = each((good, bad), (bad, good))
     rename_onto("latest", first)
-    operation = each(1..=80)
-    (_, replaced) =
-      sim.pause_at_file_operation(operation, 1s, () => wait(1s), _ => rename_onto("latest", second))
-    if operation == 80 { expect replaced is none }  // So no operation was left out.
+    replaced = at_each_file_operation(80, () => rename_onto("latest", second))
     wait(1s)
     stop(process)
 
@@ -1474,17 +1460,8 @@ test "a sounding that was planned from outlives a crash and the reuse of its nam
     _ = start_watching()
     (first, second) = (sounding("09:00"), sounding("09:15", "6.0"))
     rename_onto("latest", first)
-    (operation, cuts_power) = (each(1..=80), each(false, true))
-    (_, crashed) = sim.pause_at_file_operation(
-      operation,
-      1s,
-      () => wait(1s),
-      _ => {
-        if cuts_power { power_loss() } else { kill() }
-      },
-    )
-
-    if operation == 80 { expect crashed is none }  // So no operation was left out.
+    cuts_power = each(false, true)
+    crashed = at_each_file_operation(80, () => if cuts_power { power_loss() } else { kill() })
     if crashed is none { return }
 
     was_planned = not rows().is_empty()
@@ -1502,9 +1479,7 @@ test "a verdict is in the log, whenever the program is killed" with scenarios {
     first = start_watching()
     (verdict, muf) = each(("accepted", "9.0"), ("rejected", "999.9"))
     rename_onto("a", sounding("09:00", muf))
-    operation = each(1..=100)
-    (_, killed) = sim.pause_at_file_operation(operation, 1s, () => wait(1s), _ => kill())
-    if operation == 100 { expect killed is none }  // So no operation was left out.
+    killed = at_each_file_operation(100, () => kill())
     if killed is none { return }
 
     second = start_watching()
@@ -1518,19 +1493,12 @@ test "a file may be withdrawn at any instant" with scenarios {
   with_machine(() => {
     process = start_watching()
     rename_onto("a", sounding("09:00"))
-    operation = each(1..=80)
-    (_, withdrawn) = sim.pause_at_file_operation(
-      operation,
-      1s,
-      () => wait(1s),
-      _ => {
-        was_there = has("drop", "a")
-        main_host().run_function(() => io.remove("drop/a.sounding"))
-        was_there
-      },
-    )
+    withdrawn = at_each_file_operation(80, () => {
+      was_there = has("drop", "a")
+      main_host().run_function(() => io.remove("drop/a.sounding"))
+      was_there
+    })
 
-    if operation == 80 { expect withdrawn is none }  // So no operation was left out.
     wait(1s)
     stop(process)
     expect has(accepted, "a") == (withdrawn != true) and rows().is_empty() == (withdrawn == true)
@@ -1544,19 +1512,12 @@ test "a sounding that's added to at any instant keeps its turn" with scenarios {
     deliver("a", sounding("09:00", "9.0", fo_f2: "6.0"))
     deliver("b", sounding("09:15", "6.0", fo_f2: if is_b_good { "6.0" } else { "2.0" }))
     process = start_command(command)
-    operation = each(1..=200)
-    (_, changed) = sim.pause_at_file_operation(
-      operation,
-      1s,
-      () => wait(1s),
-      _ => {
-        if waiting_path("a") is some(path) {
-          main_host().run_function(() => io.append_lines(system.any_path(path), "foEs 4.1\n"))
-        }
-      },
-    )
+    _ = at_each_file_operation(200, () => {
+      if waiting_path("a") is some(path) {
+        main_host().run_function(() => io.append_lines(system.any_path(path), "foEs 4.1\n"))
+      }
+    })
 
-    if operation == 200 { expect changed is none }  // So no operation was left out.
     wait(1s)
     stop(process)
     if is_b_good {
@@ -1577,23 +1538,15 @@ test "whatever is added to a file, and whenever, it's accepted just if its MUF i
     deliver("b", sounding("09:15", "9.0"))
     var process = start_command(command)
     added = each("h\n", "hmF2 2", "MUF 5.0\n", sounding("09:05", "5.0"), "h".repeat(1 << 20) + "\n")
-    operation = each(1..=150)
-    (_, found) = sim.pause_at_file_operation(
-      operation,
-      1s,
-      () => wait(1s),
-      _ => {
-        path = waiting_path("a") else return none
-        had_set_the_plan = read_file("plan.txt") is some(text) and text.contains("MUF  4.000")
-        is_killed = each(false, true)
-        if is_killed { kill() }
-        main_host().run_function(() => io.open_to_write(system.any_path(path)).add(added))
-        (had_set_the_plan, is_killed)
-      },
-    )
+    found = at_each_file_operation(220, () => {
+      path = waiting_path("a") else return none
+      had_set_the_plan = read_file("plan.txt") is some(text) and text.contains("MUF  4.000")
+      is_killed = each(false, true)
+      if is_killed { kill() }
+      main_host().run_function(() => io.open_to_write(system.any_path(path)).add(added))
+      (had_set_the_plan, is_killed)
+    })
 
-    // So no operation was left out.
-    if operation == 150 { expect found is not some(some(_)) }
     some(some((had_set_the_plan, is_killed))) = found else return
     if is_killed { process = start_watching() }
     wait(75s)
@@ -1614,10 +1567,11 @@ test "a copy that's spoiled before it's judged is rejected, whenever the program
     (added, delay) = each(("hmF2 2", 59s), ("MUF 5.0\n", 0s))
     rename_onto("copy", sounding("09:00") + added)
     if delay > 0s { wait(delay) }
-    operation = each(1..=100)
-    (_, killed) = sim.pause_at_file_operation(operation, 1s, () => wait(2s), _ => kill())
-    if operation == 100 { expect killed is none and has(rejected, "copy") }
-    if killed is none { return }
+    killed = at_each_file_operation(100, () => kill(), span: 2s)
+    if killed is none {
+      expect has(rejected, "copy")
+      return
+    }
 
     process = start_watching()
     wait(75s)
@@ -1632,18 +1586,11 @@ test "soundings that are sent in order at any instant are judged in order" with 
     last_name = each("z", "latest")
     deliver("latest", sounding("09:00"))
     process = start_command(command)
-    operation = each(1..=200)
-    (_, sent) = sim.pause_at_file_operation(
-      operation,
-      1s,
-      () => wait(1s),
-      _ => {
-        rename_onto("b", sounding("09:15"))
-        rename_onto(last_name, sounding("09:30", "6.0"))
-      },
-    )
+    sent = at_each_file_operation(200, () => {
+      rename_onto("b", sounding("09:15"))
+      rename_onto(last_name, sounding("09:30", "6.0"))
+    })
 
-    if operation == 200 { expect sent is none }  // So no operation was left out.
     if sent is none { return }
     wait(1s)
     stop(process)
@@ -1659,18 +1606,11 @@ test "a signal lets it finish the sounding in hand, and no more" with scenarios 
     }
 
     process = start_command(command)
-    operation = each(1..=300)
-    (_, kept_before) = sim.pause_at_file_operation(
-      operation,
-      1s,
-      () => wait(1s),
-      _ => {
-        process.signal(each(:term, :int))
-        ["a", "b", "c"].count(name => has(accepted, name))
-      },
-    )
+    kept_before = at_each_file_operation(300, () => {
+      process.signal(each(:term, :int))
+      ["a", "b", "c"].count(name => has(accepted, name))
+    })
 
-    if operation == 300 { expect kept_before is none }  // So no operation was left out.
     earlier = kept_before else return
     expect process.wait_for_exit(1s) == 0
     expect ["a", "b", "c"].all(name => has(accepted, name) != has("drop", name))
