@@ -80,7 +80,7 @@ test "a passing disk error doesn't let a later sounding overtake an earlier one"
   expect is_filed("a", "accepted") and is_filed("b", "accepted")
 }
 
-test "nor does one that comes just as the earlier one is held" {
+test "a disk error just as a sounding is held doesn't let a later one overtake it" {
   fail_to_read_a(0)
   for name in ["a", "b"] { Fs.read.answer_next(:ok(Fs.files["drop/{name}.sounding"])) }
   Fs.read.answer_next(:failed(:other))
@@ -88,7 +88,7 @@ test "nor does one that comes just as the earlier one is held" {
   expect is_filed("a", "accepted") and is_filed("b", "accepted")
 }
 
-test "a passing one doesn't cost a sounding that has been waiting for a minute" {
+test "a passing disk error doesn't cost a sounding that has been waiting for a minute" {
   arrive_unreported("a", "09:00")
   writer = io.open_to_write("drop/a.sounding")
   var daemon = new_daemon()
@@ -102,7 +102,7 @@ test "a passing one doesn't cost a sounding that has been waiting for a minute" 
   expect is_filed("a", "accepted")
 }
 
-test "a lasting one holds up the others for only a minute" {
+test "a lasting disk error holds up later soundings for only a minute" {
   fail_to_read_a(7)
   Fs.read.answer_next(:failed(:other))  // It's read once more when it's held.
   run_beside(() => { _ = tasks.sleep(65s) })
@@ -131,7 +131,7 @@ fn new_daemon() -> Daemon {
   }
 }
 
-test "nor does one that changes as it's read" {
+test "a file that changes as it's read holds up no others" {
   arrive_unreported("a", "09:00")
   arrive_unreported("b", "09:15")
   Fs.read.answer_next(:failed(:changed))

@@ -533,7 +533,7 @@ test "rejections, copies, kills and an emptied archive make no difference to the
   })
 }
 
-test "nor does a kill or a power cut at any instant" with scenarios {
+test "a kill or a power cut at any instant makes no difference to the plan" with scenarios {
   set_time_limit(120s)
   with_example_net(() => {
     first = start_watching()
@@ -699,7 +699,7 @@ test "scheduled entries may share an hour only if they have one frequency" with 
   })
 }
 
-test "it doesn't start if `scheduled` isn't true or false" with scenarios {
+test "the program doesn't start if `scheduled` isn't true or false" with scenarios {
   with_example_net(() => {
     add_channels([check_in("3815", 19, 21).replace("true", each(`"yes"`, "null"))])
     refusal = run_command(command)
@@ -894,7 +894,8 @@ test "a file that has set the plan is accepted, though half a line is added to i
   })
 }
 
-test "so it is if that line is finished later, with another sounding waiting" with scenarios {
+test "a file that has set the plan keeps its turn, though a line added to it is finished late"
+    with scenarios {
   with_example_net(() => {
     process = start_watching()
     was_added_to = main_host().run_function(() => {
@@ -1134,7 +1135,7 @@ test "a restart remembers the last accepted sounding, and takes up a new licence
   })
 }
 
-test "it leaves a plan file alone if its remembered MUFs can't be read" with scenarios {
+test "a plan file is left alone if its remembered MUFs can't be read" with scenarios {
   with_machine(() => {
     first = start_watching()
     deliver("a", sounding("09:00"))
@@ -1152,7 +1153,7 @@ test "it leaves a plan file alone if its remembered MUFs can't be read" with sce
   })
 }
 
-test "a second copy refuses to start" with scenarios {
+test "a second replanner on the same drop folder refuses to start" with scenarios {
   with_machine(() => {
     process = start_watching()
     expect run_command(command)
@@ -1268,7 +1269,7 @@ test "different plans may share a folder" with scenarios {
   })
 }
 
-test "it doesn't start on a bad config, a missing folder or a file that isn't a plan"
+test "the program doesn't start on a bad config, a missing folder or a file that isn't a plan"
     with scenarios {
   with_machine(() => {
     expect run_command("--config net.json --drop nowhere --plan-folder . --plan plan.txt").exit_code
@@ -1289,7 +1290,7 @@ test "it doesn't start on a bad config, a missing folder or a file that isn't a 
   })
 }
 
-test "it doesn't start if a link leads the plan into the drop folder" with scenarios {
+test "the program doesn't start if a link leads the plan into the drop folder" with scenarios {
   with_machine(() => {
     target: Path = each("drop/plan.sounding", "onward")
     main_host().run_function(() => {
@@ -1321,7 +1322,7 @@ fn every_file() -> List<Text> {
   main_host().run_function(() => io.walk(".", _ => true).map(entry => copy entry.name))
 }
 
-test "it writes nothing without a plan folder, or for a plan that's outside it" with scenarios {
+test "nothing is written without a plan folder, or for a plan that's outside it" with scenarios {
   with_plan_folder(() => {
     main_host().run_function(() => {
       file_details.make_symlink("../other/plan.txt", "plans/away")
@@ -1599,7 +1600,7 @@ test "soundings that are sent in order at any instant are judged in order" with 
   })
 }
 
-test "a signal lets it finish the sounding in hand, and no more" with scenarios {
+test "a signal lets the program finish the sounding in hand, and no more" with scenarios {
   with_machine(() => {
     for name, clock in Map.of_pairs([("a", "09:00"), ("b", "09:15"), ("c", "09:30")]) {
       write_file("drop/{name}.sounding", sounding(clock))
@@ -1633,7 +1634,7 @@ test "a file is filed under the UTC day that it's moved" with scenarios {
   })
 }
 
-test "a full disk stops it, and the sounding waits for the next run" with scenarios {
+test "a full disk stops the program, and the sounding waits for the next run" with scenarios {
   with_machine(() => {
     first = start_watching()
     deliver("a", sounding("09:00", "9.0", fo_f2: "6.0"))
@@ -1766,7 +1767,7 @@ fn model_rows(net: Choices, heard: [Heard]) -> List<Text> {
   })
 }
 
-test "it matches a simple model, for any config and with or without restarts" (
+test "verdicts and plans match a simple model, for any config and with or without restarts" (
   first_net: Choices,
   steps: Steps,
 ) with scenarios {
@@ -1841,7 +1842,7 @@ type Muf = Int where 2500 <= it <= 13_000
 data Visit { pause: Pause, muf_khz: Muf, is_sent_twice: Bool, killed_for: Choices? }
 type Visits = List<Visit> where it.size <= 16
 
-test "it matches the model over weeks, with rejections, copies, kills and new configs" (
+test "plans match a simple model over weeks, with rejections, copies, kills and new configs" (
   first_net: Choices,
   visits: Visits,
 ) with scenarios {

@@ -10,7 +10,7 @@ test "a change that equals the limit is accepted, up or down, in either layer" {
   expect after(15m, fo_e: each(1500, 3000, 4500), fo_f2: each(4500, 6000, 7500)) is none
 }
 
-test "one kilohertz more is rejected" {
+test "a change of one kilohertz more than the rate allows is rejected" {
   expect after(15m, fo_e: each(1499, 4501)) is some(:too_fast(:fo_e, _, _))
   expect after(15m, fo_f2: each(4499, 7501)) is some(:too_fast(:fo_f2, _, _))
 }
@@ -21,7 +21,7 @@ test "the allowance grows with the time, to the second" {
   expect after(15m - 3s, fo_f2: 7496) is not none
 }
 
-test "the reason gives the numbers" {
+test "the reason for a change that's too fast gives the numbers" {
   reason = after(15m, fo_f2: 7501) else panic("that's too fast")
   expect "{reason}"
     == "its foF2 moved from 6000 to 7501 kHz in 900s, which is 101 kHz/min, and the limit is 100"

@@ -24,12 +24,12 @@ test "foE may have no value, but nothing else may" {
   expect parse(sample.replace("19.8", mark)) fails Malformed.bad_frequency(:muf)
 }
 
-test "any other foE that's out of range is still a mistake" {
+test "a foE that's out of range is a mistake, unless it's 999.9" {
   value = each("", "-", "0", "None", "none 2.85", "300.001", "999", "999.91", "-999.9")
   expect parse(sample.replace("2.85", value)) fails Malformed.bad_frequency(:fo_e)
 }
 
-test "the ends of the range are read" {
+test "the lowest and highest frequencies are read" {
   expect parse(sample.replace("2.85", "0.001")).fo_e == 1
   expect parse(sample.replace("19.8", "300")).muf == 300_000
 }
