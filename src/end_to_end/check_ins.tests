@@ -115,6 +115,22 @@ test "a check-in says that it moved even if it has no channel, or a doubtful one
   })
 }
 
+test "as a storm deepens, a check-in becomes doubtful and then moves" with scenarios {
+  with_example_net(() => {
+    add_channels([check_in("5330.5", 22, 23)])
+    process = start_watching()
+    send("09:00", "12.0", day: "2026-10-06")
+    send("22:00", "7.0", day: "2026-10-06")
+    send("09:00", "9.0")
+    expect rows()[22] == "5330.5 3815 4462 1 scheduled doubtful"
+    send("09:15", "6.0")
+    expect rows()[22] == "1995 none 2975 1 moved"
+    send("09:30", "3.6")
+    expect rows()[22] == "1995 none 1785 1 moved doubtful"
+    stop(process)
+  })
+}
+
 test "scheduled entries may share an hour only if they have one frequency" with scenarios {
   with_example_net(() => {
     night = check_in("3815", 23, 2)

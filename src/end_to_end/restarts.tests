@@ -7,7 +7,7 @@ import server/scenarios {
 import ../main {
   accepted, archived, at_each_file_operation, command, deliver, filed, has, left_in_drop, net_json,
   plan_text, reason_for, rejected, rename_onto, rows, send, sounding, start_watching, stop,
-  with_example_net, with_machine,
+  waiting_path, with_example_net, with_machine,
 }
 
 test "a restart remembers the last accepted sounding, and takes up a new licence" with scenarios {
@@ -196,5 +196,28 @@ test "a copy that's spoiled before it's judged is rejected, whenever the program
     wait(75s)
     stop(process)
     expect archived(accepted) == "a.sounding" and has(rejected, "copy")
+  })
+}
+
+test "a held file's name tells a restart whether it could have set the plan" with scenarios {
+  with_example_net(() => {
+    first = start_watching()
+    send("09:00", "9.0")
+    stop(first)
+    before = plan_text()
+
+    cut_off = sounding("09:00") + "hmF2 2"
+    write_file("drop/.replanner-held.1.a.sounding", cut_off)
+    write_file("drop/.replanner-held.01.b.sounding", cut_off)
+    second = start_watching()
+    wait(4s)
+    expect has(accepted, "a")
+    wait(46s)
+    expect waiting_path("b") == "drop/.replanner-held.01.b.sounding"
+    wait(29s)
+    expect has(rejected, "b")
+    expect reason_for("b") == "it doesn't end with a line break, so it may be cut off\n"
+    expect plan_text() == before
+    stop(second)
   })
 }

@@ -1,5 +1,5 @@
 // Which soundings are accepted, the reasons for the rest, and what's logged.
-import server/scenarios { move_clock, read_file, run_command, write_file }
+import server/scenarios { move_clock, read_file, run_command, wait, write_file }
 import ../main {
   accepted, command, deliver, good_morning, has, net_json, old_form, plan_text, reason_for,
   rejected, rows, set_in_config, sounding, start_watching, stop, with_example_net, with_machine,
@@ -68,6 +68,61 @@ test "a malformed, late or postdated file is set aside, and a repeat isn't" with
     expect reason_for("late")
       == "it's no newer than the last accepted sounding, of 2026-10-07T09:15:00Z\n"
     expect reason_for("ahead") == "it's dated in the future\n"
+    stop(process)
+  })
+}
+
+test "a further line is skipped, unless its first word is a field's name" with scenarios {
+  with_example_net(() => {
+    process = start_watching()
+    deliver("a", sounding("09:00") + "MUF factor 3.1\n")
+    expect reason_for("a") == "it has more than one MUF line\n"
+    deliver("b", sounding("09:00") + "MUF(3000) 3.1\n")
+    expect has(accepted, "b") and rows()[9] == "7195 5330.5 7650 0"
+    stop(process)
+  })
+}
+
+test "of two soundings for one time, a running program keeps the first to arrive" with scenarios {
+  with_example_net(() => {
+    process = start_watching()
+    deliver("b", sounding("09:00", "9.0"))
+    deliver("a", sounding("09:00", "5.0"))
+    expect has(accepted, "b") and rows()[9] == "7195 5330.5 7650 0"
+    expect reason_for("a") is some(reason) and reason.starts_with("it's no newer")
+    stop(process)
+  })
+}
+
+test "of two soundings for one time, a backlog keeps the one whose name sorts first"
+    with scenarios {
+  with_example_net(() => {
+    deliver("b", sounding("09:00", "9.0"))
+    deliver("a", sounding("09:00", "5.0"))
+    process = start_watching()
+    wait(1s)
+    expect has(accepted, "a") and rows()[9] == "3815 none 4250 0"
+    expect reason_for("b") is some(reason) and reason.starts_with("it's no newer")
+    stop(process)
+  })
+}
+
+test "a wrong foF2 after a gap gets in, and shuts out good ones until the rate allows them"
+    with scenarios {
+  with_example_net(() => {
+    process = start_watching()
+    deliver("good", sounding("07:45", "19.0", fo_f2: "6.4"))
+    deliver("wrong", sounding("09:00", "19.0", fo_f2: "12.9"))
+    expect has(accepted, "good") and has(accepted, "wrong")
+
+    for clock in ["09:15", "09:30", "09:45", "10:00"] {
+      deliver(clock, sounding(clock, "19.0", fo_f2: "6.4"))
+      expect reason_for(clock) is some(reason)
+        and reason.starts_with("its foF2 moved from 12900 to 6400")
+    }
+
+    deliver("10:15", sounding("10:15", "19.0", fo_f2: "6.4"))
+    expect has(accepted, "10:15")
     stop(process)
   })
 }

@@ -159,6 +159,49 @@ test "an open file's minute starts again when its sounding changes" with scenari
 
 // The disk is slow and the lines are fewer than in slow/open_files.py, which does this in real
 // time.
+test "an open file has a minute of its own, though another has the same sounding" with scenarios {
+  with_example_net(() => {
+    process = start_watching()
+    main_host().run_function(() => {
+      first = io.open_to_write("drop/a.sounding")
+      first.add(sounding("09:00"))
+      wait(50s)
+      second = io.open_to_write("drop/b.sounding")
+      second.add(sounding("09:00"))
+      wait(50s)
+      expect has(accepted, "a") and has("drop", "b")
+      wait(30s)
+      expect has(accepted, "b")
+    })
+
+    stop(process)
+    expect process.stderr().contains(`info: already accepted file="b.sounding"`)
+    expect process.stderr().count("replanned") == 1
+  })
+}
+
+test "an open file with no last line break is never taken or logged, and can be overtaken"
+    with scenarios {
+  with_example_net(() => {
+    process = start_watching()
+    main_host().run_function(() => {
+      file = io.open_to_write("drop/a.sounding")
+      file.add(sounding("09:00", "5.0").trim())
+      wait(90s)
+      expect has("drop", "a") and not process.stderr().contains("a.sounding")
+
+      deliver("b", sounding("09:15"))
+      expect has(accepted, "b")
+      file.add("\n")
+    })
+
+    wait(1s)
+    expect reason_for("a") is some(reason) and reason.starts_with("it's no newer")
+    expect rows()[9] == "7195 5330.5 7650 0"
+    stop(process)
+  })
+}
+
 test "an open file that grows faster than it can be moved is taken after a minute" with scenarios {
   set_time_limit(120s)
   with_example_net(() => {
