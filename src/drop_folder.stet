@@ -8,20 +8,14 @@
 import io
 import system
 import time
+import ./held_name { HeldName }
 import ./sounding { Malformed, Sounding }
 
 // A sounding is a few lines. This keeps a stray large file from using up the memory at every start.
 const max_file_bytes = 1 << 20
 
-// Linux allows 255, and this leaves room for a number and either ".reason" or `held_prefix`.
+// Linux allows 255, and this leaves room for a number and either ".reason" or a held name's prefix.
 const max_name_bytes = 230
-
-// A held file is named .replanner-held.NUMBER.NAME.
-const held_prefix = ".replanner-held."
-
-// NUMBER begins with 0 if the file had no sounding. So the name still tells, after a crash, that
-// this file can't be the one that set the plan.
-const unusable_prefix = ".replanner-held.0"
 
 pub type DropFolder { pub readonly top: Path }
 
@@ -39,16 +33,16 @@ pub data Listing { due: List<Arrival>, deferred: List<Arrival> }
 
 // A file that was read where the sounder can't replace it. Only such a file can be filed.
 pub type Held { pub readonly file: Arrival }
-  claim @file.name.starts_with(held_prefix)
+  claim @file.name.starts_with(held_name.prefix)
 
 // The name that the sounder gave it.
-pub fn Held.name(self) -> Str { name_before_hold(@file.name) else @file.name }
+pub fn Held.name(self) -> Str { held_name.original(@file.name) }
 
-pub fn Arrival.is_held(self) -> Bool { name_before_hold(@name) is not none }
+pub fn Arrival.is_held(self) -> Bool { held_name.is_held(@name) }
 
 // Returns the file if it was held for this sounding, and has at most been added to since.
 pub fn Arrival.held_for(self, accepted: Sounding) -> Held? {
-  if was_held_whole(@name) and @opening == accepted { Held { file: self } } else { none }
+  if held_name.was_held_whole(@name) and @opening == accepted { Held { file: self } } else { none }
 }
 
 // Whether waiting could mend it. A writer may only make its file readable at the end.
@@ -103,17 +97,7 @@ pub fn DropFolder.sync_last_moves(self) {
 
 // Any other hidden name is often a copy in progress.
 pub fn is_sounding_name(name: Str) -> Bool {
-  (name.ends_with(".sounding") and not name.starts_with(".")) or name_before_hold(name) is not none
-}
-
-// Returns none if this isn't the name of a held file.
-fn name_before_hold(name: Str) -> Str? {
-  (_number, some(rest)) = (try name.strip_prefix(held_prefix)).cut('.') else return none
-  if rest.is_empty() or rest.starts_with(".") { none } else { rest }
-}
-
-fn was_held_whole(name: Str) -> Bool {
-  name.starts_with(held_prefix) and not name.starts_with(unusable_prefix)
+  (name.ends_with(".sounding") and not name.starts_with(".")) or held_name.is_held(name)
 }
 
 // Reads the files that are waiting.
@@ -153,7 +137,7 @@ fn DropFolder.look_at(self, name: Str) -> Arrival? {
 fn DropFolder.read(self, name: Str, stat: io.Stat) -> Arrival {
   path = @path_of(name)
   bytes = io.read(path, max_file_bytes) catch e {
-    if not (e.reason is :too_large and was_held_whole(name)) { fail e }
+    if not (e.reason is :too_large and held_name.was_held_whole(name)) { fail e }
 
     // It has outgrown the limit since it was held, and may have set the plan by then.
     start = io.open(path).read_exact(0, max_file_bytes) else fail io.error(path, :changed)
@@ -192,7 +176,7 @@ pub fn DropFolder.hold(self, arrival: Arrival) -> Held? {
   // The contents that are handed on were read under the name that the file now has.
   claim if succeeds and result is some(held) {
     held.file.contents == arrival.contents
-      and if name_before_hold(arrival.name) is none {
+      and if not held_name.is_held(arrival.name) {
         io.rename(durable: true) returned _
           and last DropFolder.look_at returned some(again)
           and again == held.file
@@ -200,20 +184,20 @@ pub fn DropFolder.hold(self, arrival: Arrival) -> Held? {
   }
 
   // Only a file with a sounding is ever given a name that says so.
-  claim if succeeds and result is some(held) and was_held_whole(held.file.name) {
+  claim if succeeds and result is some(held) and held_name.was_held_whole(held.file.name) {
     held.file == arrival or arrival.contents is :sounding(_)
   }
 
   // One that was held as unusable needs a new name if its writer has mended it.
   is_whole = arrival.contents is :sounding(_)
-  first_name = name_before_hold(arrival.name)
-  if first_name is not none and (was_held_whole(arrival.name) or not is_whole) {
+  if held_name.parse(arrival.name) is some(current) and (current.was_whole or not is_whole) {
     return Held { file: arrival }
   }
 
   // `rename_new` won't do, since on NFS it links and then removes, and could remove a replacement.
   // It has to be durable, or a power cut could put an accepted sounding back in the sounder's way.
-  name = @free_held_name(first_name else arrival.name, is_whole)
+  original = held_name.original(arrival.name).first_bytes(max_name_bytes)
+  name = @first_free(HeldName { original, was_whole: is_whole })
   io.rename(@path_of(arrival.name), @path_of(name)) catch io.Error { reason: :missing, .. } {
     return none
   }
@@ -223,11 +207,11 @@ pub fn DropFolder.hold(self, arrival: Arrival) -> Held? {
   if file.reads_as(arrival) { Held { file } } else { none }
 }
 
-fn DropFolder.free_held_name(self, name: Str, is_whole: Bool) -> Text {
-  prefix = if is_whole { held_prefix } else { unusable_prefix }
+// Returns the name with the lowest number that no file has.
+fn DropFolder.first_free(self, name: HeldName) -> Text {
   var number = 1
   loop {
-    candidate = "{prefix}{number}.{name.first_bytes(max_name_bytes)}"
+    candidate = name.text(number)
     if io.stat_no_follow(@path_of(candidate)) is none { return candidate }
     number += 1
   }

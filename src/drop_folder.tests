@@ -29,7 +29,7 @@ test "soundings come in the order that they were taken" {
 
 test "other files, hidden files, folders and links are left alone" {
   for name in ["a.sounding", "a.png", ".b.sounding", "c.sounding.part"] { arrive(name) }
-  for rest in ["", "1", "1.", "1..."] { arrive(held_prefix + rest) }
+  for rest in ["", "1", "1.", "1..."] { arrive(held_name.prefix + rest) }
   io.make_folders("drop/d.sounding")
   file_details.make_symlink("a.sounding", "drop/latest.sounding")
   expect waiting() == "a.sounding"
