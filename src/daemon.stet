@@ -5,8 +5,9 @@ import logging
 import system
 import tasks
 import time
+import ./arrival { Arrival }
 import ./config { Config }
-import ./drop_folder { Arrival, DropFolder, Held }
+import ./drop_folder { DropFolder, Held }
 import ./patience { Patience }
 import ./plan
 import ./plan_file
@@ -38,7 +39,8 @@ spec fn is_saved(judge: Planner) -> Bool {
 
 // The file was held for the very sounding that the plan file now has.
 spec fn is_behind_the_plan(held: Held) -> Bool {
-  last plan_file.save(_, made) returned _ and held.file.held_for(made.history.last) is not none
+  last plan_file.save(_, made) returned _
+    and drop_folder.held_for(held.file, made.history.last) is not none
 }
 
 // Runs until the task is canceled, or fails. It's always safe to run again.
@@ -70,7 +72,7 @@ pub fn run(net: Config, folder: DropFolder, take lock: PlanLock) {
 
   // What's judged is what was read from the file once it was held.
   claim before Planner.consider(_, next, _) {
-    last DropFolder.hold returned some(held) and held.file.contents == :sounding(next)
+    last DropFolder.hold returned some(held) and held.file.contents == :whole(next)
   }
 
   // A file is filed under its own verdict, and a new sounding only once its plan is saved.
@@ -79,7 +81,7 @@ pub fn run(net: Config, folder: DropFolder, take lock: PlanLock) {
       or (last DropFolder.hold returned some(judged)
         and judged == held
         and last Planner.consider(_, next, _) returned verdict
-        and held.file.contents == :sounding(next)
+        and held.file.contents == :whole(next)
         and (verdict is :repeat
           or (verdict is :accepted
             and last plan_file.save(_, made) returned _
@@ -92,7 +94,7 @@ pub fn run(net: Config, folder: DropFolder, take lock: PlanLock) {
   claim before DropFolder.set_aside(_, held, _, _) {
     last DropFolder.hold returned some(judged)
       and judged == held
-      and if held.file.contents is :sounding(next) {
+      and if held.file.contents is :whole(next) {
         last Planner.consider(_, next, _) returned :rejected(_)
       }
   }
@@ -214,25 +216,25 @@ fn Daemon.handle(edit self, arrival: Arrival) -> NextStep {
   }
 
   // A sounding lets later ones go on only once it has been filed.
-  claim if succeeds and result is :go_on and arrival.contents is :sounding(_) {
+  claim if succeeds and result is :go_on and arrival.contents is :whole(_) {
     DropFolder.move returned true
   }
 
   // A crash may come between saving a plan and moving its file, and the writer may then add more.
-  if @planner.last_accepted() is some(planned) and arrival.held_for(planned) is some(resumed) {
+  if @planner.last_accepted() is some(planned)
+      and drop_folder.held_for(arrival, planned) is some(resumed) {
     return if @keep_repeat(resumed) { :go_on } else { :list_again }
   }
 
   if @patience.is_mid_line(arrival) { return :list_soon }
   if not (@is_ready(arrival) and @folder.still_has(arrival)) {
-    return if arrival.may_hold_a_sounding() { :list_again } else { :go_on }
+    return if arrival.may_be_whole() { :list_again } else { :go_on }
   }
 
   held = @folder.hold(arrival) else return :list_again
   was_filed = match held.file.contents {
-    :sounding(next) => @judge(held, next)
-    :malformed(reason) => @reject(held, "{reason}")
-    :unreadable(cause) => @reject(held, "it can't be read: {cause}")
+    :whole(next) => @judge(held, next)
+    :faulty(fault, _) => @reject(held, fault.reason())
   }
 
   if was_filed { :go_on } else { :list_again }

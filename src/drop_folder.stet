@@ -6,25 +6,15 @@
 // file is first *held*: given a hidden name that only this program uses, and read again there. A
 // writer that had it open can still change it, so it's checked once more before it's moved.
 import io
-import system
 import time
+import ./arrival { Arrival, Contents }
 import ./held_name { HeldName }
-import ./sounding { Malformed, Sounding }
-
-// A sounding is a few lines. This keeps a stray large file from using up the memory at every start.
-const max_file_bytes = 1 << 20
+import ./sounding { Sounding }
 
 // Linux allows 255, and this leaves room for a number and either ".reason" or a held name's prefix.
 const max_name_bytes = 230
 
 pub type DropFolder { pub readonly top: Path }
-
-// A file as it was when it was read. `opening` is the sounding that it begins with, even if what
-// follows makes it malformed.
-pub data Arrival { name: Text, stat: io.Stat, contents: Contents, opening: Sounding? }
-  where if contents is :sounding(whole) { opening == whole }
-
-pub type Contents = sounding(Sounding) | malformed(Malformed) | unreadable(system.FsError)
 
 // The files that are waiting. Those that are `due` are in turn, whatever their names, so that a
 // backlog is judged as it would have been when it arrived. The rest have to wait for the next
@@ -38,43 +28,27 @@ pub type Held { pub readonly file: Arrival }
 // The name that the sounder gave it.
 pub fn Held.name(self) -> Str { held_name.original(@file.name) }
 
-pub fn Arrival.is_held(self) -> Bool { held_name.is_held(@name) }
-
 // Returns the file if it was held for this sounding, and has at most been added to since.
-pub fn Arrival.held_for(self, accepted: Sounding) -> Held? {
-  if held_name.was_held_whole(@name) and @opening == accepted { Held { file: self } } else { none }
-}
-
-// Whether waiting could mend it. A writer may only make its file readable at the end.
-pub fn Arrival.may_be_unfinished(self) -> Bool {
-  match @contents {
-    :sounding(_) => false
-    :malformed(reason) => reason.may_be_unfinished()
-    :unreadable(_) => true
-  }
-}
-
-// Whether it has a sounding, or may well turn out to, since the machine was at fault and not the
-// file.
-pub fn Arrival.may_hold_a_sounding(self) -> Bool {
-  match @contents {
-    :sounding(_) => true
-    :malformed(_) => false
-    :unreadable(cause) => cause is not :denied | :too_large | :changed
-  }
+pub fn held_for(file: Arrival, accepted: Sounding) -> Held? {
+  if not held_name.was_held_whole(file.name) { return none }
+  if file.leading_sounding() == accepted { Held { file } } else { none }
 }
 
 // Whether it's the same file, with the same things to judge. Lines that are skipped don't count, or
 // a writer could keep a file from ever being filed. But any change may be mending an unfinished
 // one.
-fn Arrival.reads_as(self, earlier: Arrival) -> Bool {
-  @contents == earlier.contents
-    and if @may_be_unfinished() { @stat == earlier.stat } else { @stat.is_same_file(earlier.stat) }
+fn reads_as(file: Arrival, earlier: Arrival) -> Bool {
+  file.contents.is_judged_like(earlier.contents)
+    and if file.may_be_unfinished() {
+      file.stat == earlier.stat
+    } else {
+      file.stat.is_same_file(earlier.stat)
+    }
 }
 
 // Older soundings have earlier turns, and files with no sounding are ahead of them all.
-fn Arrival.turn(self) -> Int {
-  if @contents is :sounding(scaled) { scaled.taken.seconds() } else { Int.min_value() }
+fn turn_of(file: Arrival) -> Int {
+  if file.contents is :whole(scaled) { scaled.taken.seconds() } else { Int.min_value() }
 }
 
 pub fn DropFolder.new(top: Path) -> DropFolder { DropFolder { top } }
@@ -104,15 +78,15 @@ pub fn is_sounding_name(name: Str) -> Bool {
 pub fn DropFolder.arrivals(self) -> Listing {
   names = @sounding_names()
   var due = names.filter_map(name => @look_at(name))
-  due.sort_by(arrival => arrival.turn())
+  due.sort_by(arrival => turn_of(arrival))
 
   // A listing takes time, and can miss one new file and yet see a later one. A second listing has
   // all that came before those were read. Whatever should follow one that was missed has to wait.
   listed = Set.of(names)
   missed = @sounding_names().filter(name => not listed.has(name)).filter_map(name => @look_at(name))
-  turns = missed.filter(late => late.may_hold_a_sounding()).map(late => late.turn())
+  turns = missed.filter(late => late.may_be_whole()).map(late => turn_of(late))
   first = turns.min() else Int.max_value()
-  later = due.split_off(due.count(arrival => arrival.turn() <= first))
+  later = due.split_off(due.count(arrival => turn_of(arrival) <= first))
   Listing { due, deferred: missed + later }
 }
 
@@ -120,38 +94,7 @@ fn DropFolder.sounding_names(self) -> List<Text> {
   io.list_names(@top).filter(name => is_sounding_name(name))
 }
 
-// Returns none if it has gone, or isn't a regular file.
-fn DropFolder.look_at(self, name: Str) -> Arrival? {
-  stat = try io.stat_no_follow(@path_of(name))
-  if stat.kind is not :file { return none }
-
-  @read(name, stat) catch e {
-    match e.reason {
-      :missing => none
-      :canceled => fail e
-      else => Arrival { name, stat, contents: :unreadable(e.reason), opening: none }
-    }
-  }
-}
-
-fn DropFolder.read(self, name: Str, stat: io.Stat) -> Arrival {
-  path = @path_of(name)
-  bytes = io.read(path, max_file_bytes) catch e {
-    if not (e.reason is :too_large and held_name.was_held_whole(name)) { fail e }
-
-    // It has outgrown the limit since it was held, and may have set the plan by then.
-    start = io.open(path).read_exact(0, max_file_bytes) else fail io.error(path, :changed)
-    opening = sounding.parse_opening(start)
-    return Arrival { name, stat, contents: :unreadable(:too_large), opening }
-  }
-
-  whole = sounding.parse(bytes) catch reason {
-    opening = sounding.parse_opening(bytes)
-    return Arrival { name, stat, contents: :malformed(reason), opening }
-  }
-
-  Arrival { name, stat, contents: :sounding(whole), opening: whole }
-}
+fn DropFolder.look_at(self, name: Str) -> Arrival? { Arrival.read(@path_of(name), name) }
 
 // Returns the file as it is now, or none if it has gone. The sounder may reuse a name.
 fn DropFolder.look_again(self, arrival: Arrival) -> Arrival? {
@@ -162,7 +105,7 @@ fn DropFolder.look_again(self, arrival: Arrival) -> Arrival? {
 
 // Whether the file is still the one that was read, and would get the same verdict.
 pub fn DropFolder.still_has(self, arrival: Arrival) -> Bool {
-  @look_again(arrival) is some(again) and again.reads_as(arrival)
+  @look_again(arrival) is some(again) and reads_as(again, arrival)
 }
 
 // Whether a program has the file open for writing. Linux only tells that to its owner and to root.
@@ -170,12 +113,17 @@ pub fn DropFolder.is_known_to_be_open(self, arrival: Arrival) -> Bool {
   io.is_open_for_writing(@path_of(arrival.name)) == true
 }
 
+spec fn has_what_was_listed(found: Contents, listed: Contents) -> Bool {
+  found == listed
+    or (found is :faulty(fault, _) and listed is :faulty(listed_fault, _) and fault == listed_fault)
+}
+
 // Returns none if the file has gone, or doesn't read as it did. Whatever had its name is then held
 // in its place, and is in the next listing.
 pub fn DropFolder.hold(self, arrival: Arrival) -> Held? {
   // The contents that are handed on were read under the name that the file now has.
   claim if succeeds and result is some(held) {
-    held.file.contents == arrival.contents
+    has_what_was_listed(held.file.contents, arrival.contents)
       and if not held_name.is_held(arrival.name) {
         io.rename(durable: true) returned _
           and last DropFolder.look_at returned some(again)
@@ -185,11 +133,11 @@ pub fn DropFolder.hold(self, arrival: Arrival) -> Held? {
 
   // Only a file with a sounding is ever given a name that says so.
   claim if succeeds and result is some(held) and held_name.was_held_whole(held.file.name) {
-    held.file == arrival or arrival.contents is :sounding(_)
+    held.file == arrival or arrival.contents is :whole(_)
   }
 
   // One that was held as unusable needs a new name if its writer has mended it.
-  is_whole = arrival.contents is :sounding(_)
+  is_whole = arrival.contents is :whole(_)
   if held_name.parse(arrival.name) is some(current) and (current.was_whole or not is_whole) {
     return Held { file: arrival }
   }
@@ -204,7 +152,7 @@ pub fn DropFolder.hold(self, arrival: Arrival) -> Held? {
 
   // A replacement can have the same stat, if it came within a tick of the disk's clock.
   file = try @look_at(name)
-  if file.reads_as(arrival) { Held { file } } else { none }
+  if reads_as(file, arrival) { Held { file } } else { none }
 }
 
 // Returns the name with the lowest number that no file has.
@@ -224,7 +172,7 @@ pub fn DropFolder.keep(self, held: Held, today: time.Date) -> Bool {
   io.make_folders(folder)
   name = name_in(folder, held)
   again = @look_again(held.file) else return false
-  again.opening == held.file.opening and @move(held.file, "{folder}/{name}")
+  again.leading_sounding() == held.file.leading_sounding() and @move(held.file, "{folder}/{name}")
 }
 
 // Returns false if the file has gone or changed, so that the reason is no longer about it.

@@ -1,5 +1,6 @@
 import file_details
 import system { FakeDisk }
+import ./arrival { max_file_bytes }
 
 with Fs, Disk, FileInfo, FileControl = FakeDisk.new()
 
@@ -40,7 +41,7 @@ test "a file that can't be read is listed with the cause" {
   io.save("drop/b.sounding", List.filled(max_file_bytes + 1, u8('\n')))
   Fs.read.answer_next(:failed(:denied))
   expect folder().arrivals().due.map(arrival => arrival.contents)
-    == [:unreadable(:denied), :unreadable(:too_large)]
+    == [:faulty(:unreadable(:denied), none), :faulty(:unreadable(:too_large), none)]
 }
 
 test "a file may have 1 MiB, and no more" {
@@ -49,7 +50,7 @@ test "a file may have 1 MiB, and no more" {
   io.save("drop/a.sounding", text.pad_end(1_048_576, '\n'))
   io.save("drop/b.sounding", text.pad_end(1_048_577, '\n'))
   expect folder().arrivals().due.map(arrival => arrival.contents)
-    == [:unreadable(:too_large), :sounding(sounding.parse(text))]
+    == [:faulty(:unreadable(:too_large), none), :whole(sounding.parse(text))]
 }
 
 test "a name that's used again replaces nothing" {
@@ -139,12 +140,12 @@ test "a file counts as held for its sounding only if it was whole then" {
   arrive("a.sounding")
   text = io.read_text("drop/a.sounding")
   writer = io.open_to_write("drop/a.sounding")
-  expect folder().arrivals().due[0].held_for(sounding.parse(text)) is none
+  expect held_for(folder().arrivals().due[0], sounding.parse(text)) is none
 
   writer.add("hmF2 2")
-  expect hold_first().file.held_for(sounding.parse(text)) is none
+  expect held_for(hold_first().file, sounding.parse(text)) is none
 
   writer.add("50\n")
   mended = hold_first()
-  expect mended.file.held_for(sounding.parse(text)) == mended and mended.name() == "a.sounding"
+  expect held_for(mended.file, sounding.parse(text)) == mended and mended.name() == "a.sounding"
 }

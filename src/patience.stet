@@ -1,6 +1,7 @@
 // Tells a file that's still being written from one that its writer has given up on. A close doesn't
 // settle that, since a script may append a line at a time.
-import ./drop_folder { Arrival }
+import ./arrival { Arrival }
+import ./held_name
 import ./sounding { Sounding }
 
 // How long a file may make no progress.
@@ -34,7 +35,7 @@ pub fn Patience.note_all(edit self, files: [Arrival], now: MonotonicTime) {
 
 fn Patience.note(edit self, file: Arrival, now: MonotonicTime) {
   // A sounding's minute starts again whenever anything else was found last, and only then.
-  claim if file.opening is some(whole) {
+  claim if file.leading_sounding() is some(whole) {
     @sightings.get(file.name) is some(noted)
       and noted.found == whole
       and if old @last_seen(file) is some(seen) and seen.found == whole {
@@ -47,28 +48,26 @@ fn Patience.note(edit self, file: Arrival, now: MonotonicTime) {
   var next = Sighting {
     file,
     at: now,
-    found: file.opening,
+    found: file.leading_sounding(),
     found_since: now,
     stuck_since: now,
     cut_since: none,
   }
 
   last = @last_seen(file)
-  if file.opening is not none and file.contents is :malformed(:cut_off) {
+  if file.leading_sounding() is not none and file.contents is :faulty(:malformed(:cut_off), _) {
     next.cut_since = last?.cut_since else now
   }
 
   if last is some(seen) {
     // A read that fails says nothing against what's in a file that hasn't changed.
     is_unchanged = file.stat == seen.file.stat
-    if is_unchanged and file.contents is :unreadable(_) {
-      next.found = file.opening else seen.found
+    if is_unchanged and file.contents is :faulty(:unreadable(_), _) {
+      next.found = file.leading_sounding() else seen.found
     }
 
     if next.found == seen.found { next.found_since = seen.found_since }
-    if is_unchanged and seen.file.contents is not :sounding(_) {
-      next.stuck_since = seen.stuck_since
-    }
+    if is_unchanged and seen.file.contents is not :whole(_) { next.stuck_since = seen.stuck_since }
   }
 
   @sightings[file.name] = next
@@ -76,7 +75,7 @@ fn Patience.note(edit self, file: Arrival, now: MonotonicTime) {
 
 // A file gets a new name when it's held, and that mustn't start its minute again.
 fn Patience.last_seen(self, file: Arrival) -> Sighting? {
-  if not file.is_held() { return @sightings.get(file.name) }
+  if not held_name.is_held(file.name) { return @sightings.get(file.name) }
   for _, seen in @sightings {
     if seen.file.stat.is_same_file(file.stat) { return seen }
   }
@@ -87,7 +86,7 @@ fn Patience.last_seen(self, file: Arrival) -> Sighting? {
 // Whether a file that has just been noted has got no further for too long.
 pub fn Patience.has_run_out(self, file: Arrival, now: MonotonicTime) -> Bool {
   // A sounding's wait runs out just when that same sounding has been seen for a minute.
-  claim if file.contents is :sounding(whole) {
+  claim if file.contents is :whole(whole) {
     result
       == (@sightings.get(file.name) is some(seen)
         and seen.found == whole
@@ -95,7 +94,7 @@ pub fn Patience.has_run_out(self, file: Arrival, now: MonotonicTime) -> Bool {
   }
 
   seen = @sightings.get(file.name) else return false
-  if file.contents is :sounding(whole) {
+  if file.contents is :whole(whole) {
     seen.found == whole and now - seen.found_since >= allowed_pause
   } else {
     now - seen.stuck_since >= allowed_pause

@@ -52,7 +52,7 @@ pub fn parse(contents: [u8]) -> Sounding {
 }
 
 // Returns the sounding that a file had when its four lines were first there, whatever follows them.
-pub fn parse_opening(contents: [u8]) -> Sounding? {
+pub fn parse_leading(contents: [u8]) -> Sounding? {
   text = contents[..try contents.find_last('\n')].utf8_lossy()
   lines = lines_of(text)
   var end = 0

@@ -51,16 +51,18 @@ test "a file that's cut off anywhere is seen to be unfinished" {
   panic("part of a file was read as a sounding")
 }
 
-test "a file's opening is its sounding once it's whole, whatever is added" (added: List<u8>) {
+test "a file's leading sounding stays the same once it's whole, whatever is added" (
+  added: List<u8>,
+) {
   whole = each(sample, "\u{FEFF}{sample.replace("\n", "\r\n\r\n")}")
   more = each("", "MUF 5.0\n", sample)
-  expect parse_opening(concat([whole, more, added])) == sample_sounding()
+  expect parse_leading(concat([whole, more, added])) == sample_sounding()
 }
 
-test "a file has no opening if its four lines were never a sounding" {
-  expect parse_opening(sample.bytes[..each(0..sample.size)]) is none
-  expect parse_opening("MUF 5.0\n{sample.replace("foE 2.85\n", "")}foE 2.85\n") is none
-  expect parse_opening(sample.replace("19.8", "-")) is none
+test "a file has no leading sounding if its four lines were never a sounding" {
+  expect parse_leading(sample.bytes[..each(0..sample.size)]) is none
+  expect parse_leading("MUF 5.0\n{sample.replace("foE 2.85\n", "")}foE 2.85\n") is none
+  expect parse_leading(sample.replace("19.8", "-")) is none
 }
 
 test "a sounding reads back as it was written" (
