@@ -81,10 +81,25 @@ pub fn Arrival.may_be_whole(self) -> Bool {
   }
 }
 
-// Whether there are the same things to judge: the same sounding, or else the same fault.
-pub fn Contents.is_judged_like(self, other: Contents) -> Bool {
-  match self {
-    :whole(_) => other == self
-    :faulty(fault, _) => other is :faulty(other_fault, _) and other_fault == fault
+// What has to be unchanged in a file for the program to go on with it.
+pub type Aspect =
+  | verdict           // to take it, judge it or set it aside
+  | leading_sounding  // to file it as accepted, since its plan has been made whatever is added
+
+// Whether it's the same file as one that was read earlier, and is unchanged in that way.
+pub fn Arrival.has_same(self, aspect: Aspect, earlier: Arrival) -> Bool {
+  @stat.is_same_file(earlier.stat) and match aspect {
+    :verdict => @has_same_verdict(earlier)
+    :leading_sounding => @leading_sounding() == earlier.leading_sounding()
+  }
+}
+
+// Lines that are skipped don't count, or a writer could keep a file from ever being filed. But any
+// change at all may be mending an unfinished one.
+fn Arrival.has_same_verdict(self, earlier: Arrival) -> Bool {
+  if @may_be_unfinished() and @stat != earlier.stat { return false }
+  match @contents {
+    :whole(_) => @contents == earlier.contents
+    :faulty(fault, _) => earlier.contents is :faulty(earlier_fault, _) and fault == earlier_fault
   }
 }

@@ -188,7 +188,7 @@ fn Daemon.handle(edit self, arrival: Arrival) -> NextStep {
   // finished.
   claim before DropFolder.hold(_, taken) {
     taken == arrival
-      and last DropFolder.still_has(_, arrival) returned true
+      and last DropFolder.still_has(_, arrival, :verdict) returned true
       and if arrival.may_be_unfinished() { last Patience.has_run_out(_, arrival, _) returned true }
   }
 
@@ -227,7 +227,7 @@ fn Daemon.handle(edit self, arrival: Arrival) -> NextStep {
   }
 
   if @patience.is_mid_line(arrival) { return :list_soon }
-  if not (@is_ready(arrival) and @folder.still_has(arrival)) {
+  if not (@is_ready(arrival) and @folder.still_has(arrival, :verdict)) {
     return if arrival.may_be_whole() { :list_again } else { :go_on }
   }
 

@@ -7,7 +7,7 @@
 // writer that had it open can still change it, so it's checked once more before it's moved.
 import io
 import time
-import ./arrival { Arrival, Contents }
+import ./arrival { Arrival, Aspect, Contents }
 import ./held_name { HeldName }
 import ./sounding { Sounding }
 
@@ -32,18 +32,6 @@ pub fn Held.name(self) -> Str { held_name.original(@file.name) }
 pub fn held_for(file: Arrival, accepted: Sounding) -> Held? {
   if not held_name.was_held_whole(file.name) { return none }
   if file.leading_sounding() == accepted { Held { file } } else { none }
-}
-
-// Whether it's the same file, with the same things to judge. Lines that are skipped don't count, or
-// a writer could keep a file from ever being filed. But any change may be mending an unfinished
-// one.
-fn reads_as(file: Arrival, earlier: Arrival) -> Bool {
-  file.contents.is_judged_like(earlier.contents)
-    and if file.may_be_unfinished() {
-      file.stat == earlier.stat
-    } else {
-      file.stat.is_same_file(earlier.stat)
-    }
 }
 
 // Older soundings have earlier turns, and files with no sounding are ahead of them all.
@@ -96,16 +84,10 @@ fn DropFolder.sounding_names(self) -> List<Text> {
 
 fn DropFolder.look_at(self, name: Str) -> Arrival? { Arrival.read(@path_of(name), name) }
 
-// Returns the file as it is now, or none if it has gone. The sounder may reuse a name.
-fn DropFolder.look_again(self, arrival: Arrival) -> Arrival? {
-  if io.stat_no_follow(@path_of(arrival.name)) == arrival.stat { return arrival }
-  again = try @look_at(arrival.name)
-  if again.stat.is_same_file(arrival.stat) { again } else { none }
-}
-
-// Whether the file is still the one that was read, and would get the same verdict.
-pub fn DropFolder.still_has(self, arrival: Arrival) -> Bool {
-  @look_again(arrival) is some(again) and reads_as(again, arrival)
+// Whether the file that was read is still there, and unchanged in that way.
+pub fn DropFolder.still_has(self, file: Arrival, aspect: Aspect) -> Bool {
+  io.stat_no_follow(@path_of(file.name)) == file.stat
+    or (@look_at(file.name) is some(again) and again.has_same(aspect, file))
 }
 
 // Whether a program has the file open for writing. Linux only tells that to its owner and to root.
@@ -152,7 +134,7 @@ pub fn DropFolder.hold(self, arrival: Arrival) -> Held? {
 
   // A replacement can have the same stat, if it came within a tick of the disk's clock.
   file = try @look_at(name)
-  if reads_as(file, arrival) { Held { file } } else { none }
+  if file.has_same(:verdict, arrival) { Held { file } } else { none }
 }
 
 // Returns the name with the lowest number that no file has.
@@ -165,14 +147,12 @@ fn DropFolder.first_free(self, name: HeldName) -> Text {
   }
 }
 
-// Returns false if the file has gone or its sounding was overwritten. What's added doesn't count,
-// since the plan has been made by now.
+// Returns false if the file has gone or its sounding was overwritten.
 pub fn DropFolder.keep(self, held: Held, today: time.Date) -> Bool {
   folder: Path = "{@path_of("accepted")}/{today}"
   io.make_folders(folder)
   name = name_in(folder, held)
-  again = @look_again(held.file) else return false
-  again.leading_sounding() == held.file.leading_sounding() and @move(held.file, "{folder}/{name}")
+  @still_has(held.file, :leading_sounding) and @move(held.file, "{folder}/{name}")
 }
 
 // Returns false if the file has gone or changed, so that the reason is no longer about it.
@@ -186,7 +166,7 @@ pub fn DropFolder.set_aside(self, held: Held, reason: Str, today: time.Date) -> 
 
   reason_file: Path = "{folder}/{name}.reason"
   io.save(reason_file, "{reason}\n")
-  was_moved = @still_has(held.file) and @move(held.file, "{folder}/{name}")
+  was_moved = @still_has(held.file, :verdict) and @move(held.file, "{folder}/{name}")
   if not was_moved { io.remove(reason_file) }
   was_moved
 }
