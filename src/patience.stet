@@ -45,6 +45,11 @@ fn Patience.note(edit self, file: Arrival, now: MonotonicTime) {
       }
   }
 
+  // No other file's minute is touched.
+  claim every other: Text {
+    if other != file.name { @sightings.get(other) == (old @sightings).get(other) }
+  }
+
   var next = Sighting {
     file,
     at: now,
@@ -73,8 +78,24 @@ fn Patience.note(edit self, file: Arrival, now: MonotonicTime) {
   @sightings[file.name] = next
 }
 
+// A file is known by its name until it's held, and from then on by which file it is on the disk.
+spec fn is_sighting_of(file: Arrival, name: Str, seen: Sighting) -> Bool {
+  if held_name.is_held(file.name) {
+    seen.file.stat.is_same_file(file.stat)
+  } else {
+    name == file.name
+  }
+}
+
 // A file gets a new name when it's held, and that mustn't start its minute again.
 fn Patience.last_seen(self, file: Arrival) -> Sighting? {
+  // A file's minute is its own. It never gets another's sighting, and never loses one that it has.
+  claim if result is some(found) {
+    any name, seen in @sightings { seen == found and is_sighting_of(file, name, seen) }
+  } else {
+    every name, seen in @sightings { not is_sighting_of(file, name, seen) }
+  }
+
   if not held_name.is_held(file.name) { return @sightings.get(file.name) }
   for _, seen in @sightings {
     if seen.file.stat.is_same_file(file.stat) { return seen }
