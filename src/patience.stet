@@ -1,5 +1,6 @@
 // Tells a file that's still being written from one that its writer has given up on. A close doesn't
 // settle that, since a script may append a line at a time.
+import io
 import ./arrival { Arrival }
 import ./held_name
 import ./sounding { Sounding }
@@ -11,18 +12,17 @@ const allowed_pause = 1m
 // write, so a file that's seen to be cut off just once may be nothing of the kind.
 pub const line_pause = 500ms
 
-// Lines that follow a whole sounding don't count as progress, or they could put off its plan for
-// good. So the sounding has a clock of its own.
+// How a file was when it was last listed. Each clock is none unless what it times is true.
 data Sighting {
-  file: Arrival,
-  at: MonotonicTime,
-  found: Sounding?,
-  found_since: MonotonicTime,  // since when it has begun with that same sounding
-  stuck_since: MonotonicTime,  // since when it has been of no use, and unchanged
-  cut_since: MonotonicTime?,   // since when it has ended in part of a further line
+  stat: io.Stat,
+  found: Found?,                // the sounding that it begins with
+  stuck_since: MonotonicTime?,  // it's faulty, and hasn't changed
+  cut_since: MonotonicTime?,    // it ends in part of a line that follows a sounding
 }
 
-pub type Patience { sightings: Map<Text, Sighting> = Map() }
+data Found { sounding: Sounding, since: MonotonicTime }
+
+pub type Patience { sightings: Map<Text, Sighting> = Map(), listed_at: MonotonicTime? = none }
 
 pub fn Patience.new() -> Patience { Patience {} }
 
@@ -31,17 +31,18 @@ pub fn Patience.note_all(edit self, files: [Arrival], now: MonotonicTime) {
   for file in files { @note(file, now) }
   names = Set.of(files.map(file => copy file.name))
   @sightings.retain((name, _) => names.has(name))
+  @listed_at = now
 }
 
 fn Patience.note(edit self, file: Arrival, now: MonotonicTime) {
   // A sounding's minute starts again whenever anything else was found last, and only then.
   claim if file.leading_sounding() is some(whole) {
-    @sightings.get(file.name) is some(noted)
-      and noted.found == whole
-      and if old @last_seen(file) is some(seen) and seen.found == whole {
-        noted.found_since == seen.found_since
+    @sightings.get(file.name)?.found is some(noted)
+      and noted.sounding == whole
+      and if (old @last_seen(file))?.found is some(earlier) and earlier.sounding == whole {
+        noted.since == earlier.since
       } else {
-        noted.found_since == now
+        noted.since == now
       }
   }
 
@@ -50,41 +51,43 @@ fn Patience.note(edit self, file: Arrival, now: MonotonicTime) {
     if other != file.name { @sightings.get(other) == (old @sightings).get(other) }
   }
 
-  var next = Sighting {
-    file,
-    at: now,
-    found: file.leading_sounding(),
-    found_since: now,
-    stuck_since: now,
-    cut_since: none,
-  }
-
   last = @last_seen(file)
-  if file.leading_sounding() is not none and file.contents is :faulty(:malformed(:cut_off), _) {
-    next.cut_since = last?.cut_since else now
+  @sightings[file.name] = Sighting {
+    stat: file.stat,
+    found: found_in(file, last, now),
+    stuck_since: stuck_since(file, last, now),
+    cut_since: cut_since(file, last, now),
+  }
+}
+
+// Further lines don't start this clock again, or they could put off a sounding's plan for good.
+fn found_in(file: Arrival, last: Sighting?, now: MonotonicTime) -> Found? {
+  if file.leading_sounding() is some(leading) {
+    if last?.found is some(earlier) and earlier.sounding == leading { return earlier }
+    return Found { sounding: leading, since: now }
   }
 
-  if last is some(seen) {
-    // A read that fails says nothing against what's in a file that hasn't changed.
-    is_unchanged = file.stat == seen.file.stat
-    if is_unchanged and file.contents is :faulty(:unreadable(_), _) {
-      next.found = file.leading_sounding() else seen.found
-    }
+  // A read that fails says nothing against what's in a file that hasn't changed.
+  is_unread = file.contents is :faulty(:unreadable(_), _)
+  if is_unread and last?.stat == file.stat { last?.found } else { none }
+}
 
-    if next.found == seen.found { next.found_since = seen.found_since }
-    if is_unchanged and seen.file.contents is not :whole(_) { next.stuck_since = seen.stuck_since }
+fn stuck_since(file: Arrival, last: Sighting?, now: MonotonicTime) -> MonotonicTime? {
+  if file.contents is :whole(_) { return none }
+  if last?.stat == file.stat { last?.stuck_since else now } else { now }
+}
+
+fn cut_since(file: Arrival, last: Sighting?, now: MonotonicTime) -> MonotonicTime? {
+  if file.contents is :faulty(:malformed(:cut_off), some(_)) {
+    last?.cut_since else now
+  } else {
+    none
   }
-
-  @sightings[file.name] = next
 }
 
 // A file is known by its name until it's held, and from then on by which file it is on the disk.
 spec fn is_sighting_of(file: Arrival, name: Str, seen: Sighting) -> Bool {
-  if held_name.is_held(file.name) {
-    seen.file.stat.is_same_file(file.stat)
-  } else {
-    name == file.name
-  }
+  if held_name.is_held(file.name) { seen.stat.is_same_file(file.stat) } else { name == file.name }
 }
 
 // A file gets a new name when it's held, and that mustn't start its minute again.
@@ -98,7 +101,7 @@ fn Patience.last_seen(self, file: Arrival) -> Sighting? {
 
   if not held_name.is_held(file.name) { return @sightings.get(file.name) }
   for _, seen in @sightings {
-    if seen.file.stat.is_same_file(file.stat) { return seen }
+    if seen.stat.is_same_file(file.stat) { return seen }
   }
 
   none
@@ -109,22 +112,22 @@ pub fn Patience.has_run_out(self, file: Arrival, now: MonotonicTime) -> Bool {
   // A sounding's wait runs out just when that same sounding has been seen for a minute.
   claim if file.contents is :whole(whole) {
     result
-      == (@sightings.get(file.name) is some(seen)
-        and seen.found == whole
-        and now - seen.found_since >= 60s)
+      == (@sightings.get(file.name)?.found is some(found)
+        and found.sounding == whole
+        and now - found.since >= 60s)
   }
 
   seen = @sightings.get(file.name) else return false
   if file.contents is :whole(whole) {
-    seen.found == whole and now - seen.found_since >= allowed_pause
+    seen.found is some(found) and found.sounding == whole and now - found.since >= allowed_pause
   } else {
-    now - seen.stuck_since >= allowed_pause
+    seen.stuck_since is some(since) and now - since >= allowed_pause
   }
 }
 
-// Whether the file had only just been cut off when it was noted, and may be whole again by now.
+// Whether the file had only just been cut off when it was listed, and may be whole again by now.
 pub fn Patience.is_mid_line(self, file: Arrival) -> Bool {
-  @sightings.get(file.name) is some(seen)
-    and seen.cut_since is some(since)
-    and seen.at - since < line_pause
+  @sightings.get(file.name)?.cut_since is some(since)
+    and @listed_at is some(listed)
+    and listed - since < line_pause
 }
