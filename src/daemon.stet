@@ -179,9 +179,11 @@ fn Daemon.handle_arrivals(edit self) -> NextStep {
   :go_on
 }
 
-// What to do about the rest of a listing. They wait for the next one if a file that may be the
-// oldest sounding is still to be read or filed, and that comes soon if the file may be in mid-line.
-type NextStep = go_on | list_again | list_soon
+// What becomes of the rest of a listing, once one of its files has had its turn.
+type NextStep =
+  | go_on       // they have their turns, since this one was filed or needn't be waited for
+  | list_again  // they wait for the next listing, since this one may be the oldest sounding
+  | list_soon   // the same, but that listing comes in a moment, since this one is in mid-line
 
 fn Daemon.handle(edit self, arrival: Arrival) -> NextStep {
   // A file that has changed since the listing keeps its name, and so does one that may yet be
@@ -189,14 +191,16 @@ fn Daemon.handle(edit self, arrival: Arrival) -> NextStep {
   claim before DropFolder.hold(_, taken) {
     taken == arrival
       and last DropFolder.still_has(_, arrival, :verdict) returned true
-      and if arrival.may_be_unfinished() { last Patience.has_run_out(_, arrival, _) returned true }
+      and if arrival.may_be_unfinished() {
+        last Patience.has_waited_its_minute(_, arrival, _) returned true
+      }
   }
 
   // However whole a file looks, it isn't taken from a writer that has it open without a wait.
   claim before DropFolder.hold(_, _) {
     last DropFolder.is_known_to_be_open(_, arrival) returned false
       or (not arrival.may_be_unfinished()
-        and last Patience.has_run_out(_, arrival, _) returned true)
+        and last Patience.has_waited_its_minute(_, arrival, _) returned true)
   }
 
   // A writer may finish the file and close it after it was read, so it's checked for changes last.
@@ -220,36 +224,25 @@ fn Daemon.handle(edit self, arrival: Arrival) -> NextStep {
     DropFolder.move returned true
   }
 
-  // A crash may come between saving a plan and moving its file, and the writer may then add more.
-  if @planner.last_accepted() is some(planned)
-      and drop_folder.held_for(arrival, planned) is some(resumed) {
-    return if @keep_repeat(resumed) { :go_on } else { :list_again }
-  }
-
-  if @patience.is_mid_line(arrival) { return :list_soon }
-  if not (@is_ready(arrival) and @folder.still_has(arrival, :verdict)) {
-    return if arrival.may_be_whole() { :list_again } else { :go_on }
-  }
-
-  held = @folder.hold(arrival) else return :list_again
-  was_filed = match held.file.contents {
-    :whole(next) => @judge(held, next)
-    :faulty(fault, _) => @reject(held, fault.reason())
+  was_filed = match @patience.readiness(arrival, @folder, @planner.last_accepted()) {
+    :has_set_the_plan(held) => @keep_repeat(held)
+    :ready => @hold_and_file(arrival)
+    :mid_line => return :list_soon
+    :not_yet => return if arrival.may_be_whole() { :list_again } else { :go_on }
   }
 
   if was_filed { :go_on } else { :list_again }
 }
 
-// Whether its writer is done with the file, or has been waited for long enough.
-fn Daemon.is_ready(self, arrival: Arrival) -> Bool {
-  has_stalled = @patience.has_run_out(arrival, Clock.monotonic())
-  is_open = @folder.is_known_to_be_open(arrival)
-
-  // A sounder that never closes its files mustn't cost the net its plans.
-  if arrival.may_be_unfinished() { has_stalled and not is_open } else { has_stalled or not is_open }
+// This and the next three return whether the file was filed.
+fn Daemon.hold_and_file(edit self, arrival: Arrival) -> Bool {
+  held = @folder.hold(arrival) else return false
+  match held.file.contents {
+    :whole(next) => @judge(held, next)
+    :faulty(fault, _) => @reject(held, fault.reason())
+  }
 }
 
-// Returns whether the file was filed.
 fn Daemon.judge(edit self, held: Held, next: Sounding) -> Bool {
   // The plan file is only written for a sounding that has just been accepted.
   claim before plan_file.save(_, made) {

@@ -1,7 +1,8 @@
-// Tells a file that's still being written from one that its writer has given up on. A close doesn't
-// settle that, since a script may append a line at a time.
+// Decides when a file may be taken, by telling one that's still being written from one that its
+// writer has given up on. A close doesn't settle that, since a script may append a line at a time.
 import io
 import ./arrival { Arrival }
+import ./drop_folder { DropFolder, Held }
 import ./held_name
 import ./sounding { Sounding }
 
@@ -25,6 +26,68 @@ data Found { sounding: Sounding, since: MonotonicTime }
 pub type Patience { sightings: Map<Text, Sighting> = Map(), listed_at: MonotonicTime? = none }
 
 pub fn Patience.new() -> Patience { Patience {} }
+
+pub type Readiness =
+  | has_set_the_plan(Held)  // it needs no verdict, and only has to be filed
+  | ready                   // it may be held and judged now
+  | mid_line                // the rest of its last line may be a moment away
+  | not_yet                 // its writer may not be done, or it has changed since it was listed
+
+// The whole rule, for a file that has just been noted.
+pub fn Patience.readiness(
+  self,
+  file: Arrival,
+  folder: DropFolder,
+  last_accepted: Sounding?,
+) -> Readiness {
+  // A crash may come between saving a plan and moving its file, and the writer may then add more.
+  if last_accepted is some(planned) and drop_folder.held_for(file, planned) is some(held) {
+    return :has_set_the_plan(held)
+  }
+
+  if @is_mid_line(file) { return :mid_line }
+  has_waited = @has_waited_its_minute(file, Clock.monotonic())
+  is_open = folder.is_known_to_be_open(file)
+  if not is_writer_done(file.may_be_unfinished(), is_open, has_waited) { return :not_yet }
+
+  // This comes last, since a writer may finish the file and close it after it was read.
+  if folder.still_has(file, :verdict) { :ready } else { :not_yet }
+}
+
+// A sounder that never closes its files mustn't cost the net its plans, and one that closes a file
+// early may still come back to finish it.
+table is_writer_done(may_be_unfinished: Bool, is_open: Bool, has_waited: Bool) -> Bool {
+  false | false | _    => true
+  false | true  | true => true
+  true  | false | true => true
+  _     | _     | _    => false
+}
+
+// Whether a file that has just been noted has had the same sounding for a minute or, if it's
+// faulty, hasn't changed for one.
+fn Patience.has_waited_its_minute(self, file: Arrival, now: MonotonicTime) -> Bool {
+  // A sounding's wait runs out just when that same sounding has been seen for a minute.
+  claim if file.contents is :whole(whole) {
+    result
+      == (@sightings.get(file.name)?.found is some(found)
+        and found.sounding == whole
+        and now - found.since >= 60s)
+  }
+
+  seen = @sightings.get(file.name) else return false
+  if file.contents is :whole(whole) {
+    seen.found is some(found) and found.sounding == whole and now - found.since >= allowed_pause
+  } else {
+    seen.stuck_since is some(since) and now - since >= allowed_pause
+  }
+}
+
+// Whether the file had only just been cut off when it was listed, and may be whole again by now.
+fn Patience.is_mid_line(self, file: Arrival) -> Bool {
+  @sightings.get(file.name)?.cut_since is some(since)
+    and @listed_at is some(listed)
+    and listed - since < line_pause
+}
 
 // Notes how far each file has got, and forgets any others.
 pub fn Patience.note_all(edit self, files: [Arrival], now: MonotonicTime) {
@@ -105,29 +168,4 @@ fn Patience.last_seen(self, file: Arrival) -> Sighting? {
   }
 
   none
-}
-
-// Whether a file that has just been noted has got no further for too long.
-pub fn Patience.has_run_out(self, file: Arrival, now: MonotonicTime) -> Bool {
-  // A sounding's wait runs out just when that same sounding has been seen for a minute.
-  claim if file.contents is :whole(whole) {
-    result
-      == (@sightings.get(file.name)?.found is some(found)
-        and found.sounding == whole
-        and now - found.since >= 60s)
-  }
-
-  seen = @sightings.get(file.name) else return false
-  if file.contents is :whole(whole) {
-    seen.found is some(found) and found.sounding == whole and now - found.since >= allowed_pause
-  } else {
-    seen.stuck_since is some(since) and now - since >= allowed_pause
-  }
-}
-
-// Whether the file had only just been cut off when it was listed, and may be whole again by now.
-pub fn Patience.is_mid_line(self, file: Arrival) -> Bool {
-  @sightings.get(file.name)?.cut_since is some(since)
-    and @listed_at is some(listed)
-    and listed - since < line_pause
 }
