@@ -288,7 +288,7 @@ fn Daemon.publish(self) {
     if is_complete { :info } else { :warn },
     "replanned",
     fields: [("channels", "{plan_file.summary(made)}")],
-    numbers: [("limit_khz", made.limit_khz)],
+    numbers: [("limit_khz", made.working_limit_khz)],
   )
 }
 

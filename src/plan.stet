@@ -11,16 +11,16 @@ pub type CheckIn = scheduled | moved
 pub data Block {
   primary: Frequency?,
   backup: Frequency?,
-  limit_khz: Int,
+  hour_limit_khz: Int,        // an estimate, which is never above the working limit
   days: Size,                 // the number of lows behind the hour's usual MUF
   is_doubtful: Bool,          // whether the primary is above the hour's limit
   check_in: CheckIn? = none,  // none if the hour has no scheduled channel
 }
 
-// `blocks` has one for each hour of the UTC day, from midnight. `limit_khz` is the working limit.
+// `blocks` has one for each hour of the UTC day, from midnight.
 pub type Plan {
   pub readonly history: History,
-  pub readonly limit_khz: Int,
+  pub readonly working_limit_khz: Int,
   pub readonly blocks: List<Block>,
 }
 
@@ -53,13 +53,15 @@ pub spec fn is_last_resort(
   block: Block,
   hour: time.Hour,
   channels: [Channel],
-  working_khz: Int,
+  working_limit_khz: Int,
 ) -> Bool {
   block.backup is none
     and block.is_doubtful == (block.primary is not none)
-    and (if block.primary is some(primary) { is_usable(primary, hour, channels, working_khz) })
+    and (if block.primary is some(primary) {
+      is_usable(primary, hour, channels, working_limit_khz)
+    })
     and every channel in channels {
-      if channel.khz.units <= working_khz * 10 and channel.is_licensed_at(hour) {
+      if channel.khz.units <= working_limit_khz * 10 and channel.is_licensed_at(hour) {
         block.primary is some(lowest) and lowest <= channel.khz
       }
     }
@@ -67,13 +69,14 @@ pub spec fn is_last_resort(
 
 // The block has the published frequency, and the highest other one within its limit, if any.
 pub spec fn keeps_schedule(block: Block, hour: time.Hour, channels: [Channel]) -> Bool {
-  block.is_doubtful == (block.primary is some(primary) and primary.units > block.limit_khz * 10)
+  block.is_doubtful
+      == (block.primary is some(primary) and primary.units > block.hour_limit_khz * 10)
     and (if block.backup is some(backup) {
-      is_usable(backup, hour, channels, block.limit_khz) and block.primary != backup
+      is_usable(backup, hour, channels, block.hour_limit_khz) and block.primary != backup
     })
     and every channel in channels {
       (if channel.is_scheduled_at(hour) { block.primary == channel.khz })
-        and if channel.khz.units <= block.limit_khz * 10 and channel.is_licensed_at(hour) {
+        and if channel.khz.units <= block.hour_limit_khz * 10 and channel.is_licensed_at(hour) {
           block.primary == channel.khz or (block.backup is some(best) and channel.khz <= best)
         }
     }
@@ -83,21 +86,25 @@ pub spec fn has_right_channels(
   block: Block,
   hour: time.Hour,
   channels: [Channel],
-  working_khz: Int,
+  working_limit_khz: Int,
 ) -> Bool {
-  if channels.any(each => each.khz.units <= working_khz * 10 and each.is_scheduled_at(hour)) {
+  if channels.any(each => each.khz.units <= working_limit_khz * 10 and each.is_scheduled_at(hour)) {
     keeps_schedule(block, hour, channels)
   } else if channels.any(
-    each => each.khz.units <= block.limit_khz * 10 and each.is_licensed_at(hour)
+    each => each.khz.units <= block.hour_limit_khz * 10 and each.is_licensed_at(hour)
   ) {
-    is_best(block, hour, channels, block.limit_khz) and not block.is_doubtful
+    is_best(block, hour, channels, block.hour_limit_khz) and not block.is_doubtful
   } else {
-    is_last_resort(block, hour, channels, working_khz)
+    is_last_resort(block, hour, channels, working_limit_khz)
   }
 }
 
-pub spec fn right_check_in(hour: time.Hour, channels: [Channel], working_khz: Int) -> CheckIn? {
-  if channels.any(each => each.khz.units <= working_khz * 10 and each.is_scheduled_at(hour)) {
+pub spec fn right_check_in(
+  hour: time.Hour,
+  channels: [Channel],
+  working_limit_khz: Int,
+) -> CheckIn? {
+  if channels.any(each => each.khz.units <= working_limit_khz * 10 and each.is_scheduled_at(hour)) {
     :scheduled
   } else if channels.any(each => each.is_scheduled_at(hour)) {
     :moved
@@ -106,7 +113,8 @@ pub spec fn right_check_in(hour: time.Hour, channels: [Channel], working_khz: In
   }
 }
 
-// An hour's limit, by the owner's three rules.
+// The last sounding's own hour has the working limit, and so does one with no usual MUF. Any other
+// has the net's share of the MUF that it expects, unless the working limit is lower.
 pub spec fn right_limit(known: History, hour: time.Hour, net: Config) -> Int {
   working = known.last.muf * net.working_percent_of_muf / 100
   if hour == known.own_row() { return working }
@@ -121,38 +129,38 @@ pub spec fn right_limit(known: History, hour: time.Hour, net: Config) -> Int {
 
 // All that a plan promises. The working limit is the net's share of the MUF, rounded down.
 pub spec fn is_right(plan: Plan, net: Config) -> Bool {
-  plan.limit_khz * 100
+  plan.working_limit_khz * 100
       <= plan.history.last.muf * net.working_percent_of_muf
-      < (plan.limit_khz + 1) * 100
+      < (plan.working_limit_khz + 1) * 100
     and plan.blocks.size == 24
     and every hour in 0..24 {
-      plan.blocks[hour].limit_khz == right_limit(plan.history, hour, net)
+      plan.blocks[hour].hour_limit_khz == right_limit(plan.history, hour, net)
         and plan.blocks[hour].days == plan.history.usual(hour, net.history_days).days
-        and has_right_channels(plan.blocks[hour], hour, net.channels, plan.limit_khz)
-        and plan.blocks[hour].check_in == right_check_in(hour, net.channels, plan.limit_khz)
+        and has_right_channels(plan.blocks[hour], hour, net.channels, plan.working_limit_khz)
+        and plan.blocks[hour].check_in == right_check_in(hour, net.channels, plan.working_limit_khz)
     }
 }
 
 pub fn Plan.new(net: Config, known: History) -> Plan {
   claim result.history == known and is_right(result, net)
 
-  limit_khz = known.last.muf * net.working_percent_of_muf / 100
+  working_limit_khz = known.last.muf * net.working_percent_of_muf / 100
   own_usual = known.usual(known.own_row(), net.history_days).muf
   blocks = List.filled_by(24, hour => {
     usual = known.usual(hour, net.history_days)
-    hour_limit = if hour != known.own_row() and usual.muf is some(muf) {
+    hour_limit_khz = if hour != known.own_row() and usual.muf is some(muf) {
       min(
         expected_muf(muf, known.last.muf, own_usual) * net.working_percent_of_muf / 100,
-        limit_khz,
+        working_limit_khz,
       )
     } else {
-      limit_khz
+      working_limit_khz
     }
 
-    choose(net.channels, hour, hour_limit, limit_khz, usual.days)
+    choose(net.channels, hour, hour_limit_khz, working_limit_khz, usual.days)
   })
 
-  Plan { history: known, limit_khz, blocks }
+  Plan { history: known, working_limit_khz, blocks }
 }
 
 // A storm lowers the whole day, by as much as the last MUF is below its own row's usual one.
@@ -164,36 +172,36 @@ fn expected_muf(usual: Kilohertz, last: Kilohertz, own_usual: Kilohertz?) -> Int
 fn choose(
   channels: Channels,
   hour: time.Hour,
-  limit_khz: Int,
-  working_khz: Int,
+  hour_limit_khz: Int,
+  working_limit_khz: Int,
   days: Size,
 ) -> Block {
-  require limit_khz <= working_khz
-  claim has_right_channels(result, hour, channels, working_khz)
-  claim result.check_in == right_check_in(hour, channels, working_khz)
-  claim result.limit_khz == limit_khz and result.days == days
+  require hour_limit_khz <= working_limit_khz
+  claim has_right_channels(result, hour, channels, working_limit_khz)
+  claim result.check_in == right_check_in(hour, channels, working_limit_khz)
+  claim result.hour_limit_khz == hour_limit_khz and result.days == days
 
   usable = channels
-    .filter(channel => channel.is_licensed_at(hour) and channel.khz.units <= working_khz * 10)
+    .filter(channel => channel.is_licensed_at(hour) and channel.khz.units <= working_limit_khz * 10)
     .map(channel => channel.khz)
-  fitting = usable.filter(khz => khz.units <= limit_khz * 10)
-  prove every khz in usable { is_usable(khz, hour, channels, working_khz) }
-  prove every khz in fitting { is_usable(khz, hour, channels, limit_khz) }
+  fitting = usable.filter(khz => khz.units <= hour_limit_khz * 10)
+  prove every khz in usable { is_usable(khz, hour, channels, working_limit_khz) }
+  prove every khz in fitting { is_usable(khz, hour, channels, hour_limit_khz) }
   prove every channel in channels {
-    if channel.is_licensed_at(hour) and channel.khz.units <= limit_khz * 10 {
+    if channel.is_licensed_at(hour) and channel.khz.units <= hour_limit_khz * 10 {
       fitting.has(channel.khz)
     }
   }
 
   // An estimate doesn't move a check-in, but the working limit does, since that was measured.
   scheduled = config.scheduled_at(channels, hour)
-  if scheduled is some(published) and published.units <= working_khz * 10 {
+  if scheduled is some(published) and published.units <= working_limit_khz * 10 {
     return Block {
       primary: published,
       backup: fitting.filter(khz => khz != published).max(),
-      limit_khz,
+      hour_limit_khz,
       days,
-      is_doubtful: published.units > limit_khz * 10,
+      is_doubtful: published.units > hour_limit_khz * 10,
       check_in: :scheduled,
     }
   }
@@ -205,7 +213,7 @@ fn choose(
     return Block {
       primary: lowest,
       backup: none,
-      limit_khz,
+      hour_limit_khz,
       days,
       is_doubtful: lowest is not none,
       check_in,
@@ -213,5 +221,5 @@ fn choose(
   }
 
   backup = fitting.filter(khz => khz < primary).max()
-  Block { primary, backup, limit_khz, days, is_doubtful: false, check_in }
+  Block { primary, backup, hour_limit_khz, days, is_doubtful: false, check_in }
 }

@@ -16,14 +16,14 @@ fn Block.pair(self) -> (Frequency?, Frequency?) { (@primary, @backup) }
 
 test "each hour gets the two highest channels that are licensed then, under 85% of the MUF" {
   plan = plan_for(9801)
-  expect plan.limit_khz == 8330
+  expect plan.working_limit_khz == 8330
   expect plan.blocks[each(6..18)].pair() == (7195, 5330.5)
   expect plan.blocks[each(0, 5, 18, 23)].pair() == (5330.5, 3815)
 }
 
 test "a channel at the limit is used, and one half a kilohertz above it isn't" {
   expect plan_for(12_000).blocks[0].primary == 10_200
-  expect plan_for(6271).limit_khz == 5330
+  expect plan_for(6271).working_limit_khz == 5330
   expect plan_for(6271).blocks[0].pair() == (3815, none)
 }
 
@@ -45,9 +45,9 @@ fn night_block(low: Kilohertz, muf: Kilohertz, licensed: config.Channels = chann
 
 test "a channel at an hour's own limit isn't doubtful, and one just above it is" {
   expect night_block(4489, 9000)
-    == Block { primary: 3815, backup: none, limit_khz: 3815, days: 1, is_doubtful: false }
+    == Block { primary: 3815, backup: none, hour_limit_khz: 3815, days: 1, is_doubtful: false }
   expect night_block(4488, 9000)
-    == Block { primary: 3815, backup: none, limit_khz: 3814, days: 1, is_doubtful: true }
+    == Block { primary: 3815, backup: none, hour_limit_khz: 3814, days: 1, is_doubtful: true }
 }
 
 test "a doubtful channel is the lowest that's licensed then, and is within the working limit" {
@@ -55,7 +55,7 @@ test "a doubtful channel is the lowest that's licensed then, and is within the w
   expect night_block(3000, 9000, licensed).pair() == (5330.5, none)
   expect night_block(3000, 6272, licensed).pair() == (5330.5, none)
   expect night_block(3000, 6271, licensed)
-    == Block { primary: none, backup: none, limit_khz: 2550, days: 1, is_doubtful: false }
+    == Block { primary: none, backup: none, hour_limit_khz: 2550, days: 1, is_doubtful: false }
 }
 
 fn scheduling(khz: Frequency) -> List<Channel> {

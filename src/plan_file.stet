@@ -85,11 +85,11 @@ fn start_of(hour: ClockHour) -> Moment { Moment.epoch() + 1h * hour }
 
 fn contents(made: Plan) -> Text {
   var text = "{heading}{made.history.last.file_text()}\n"
-  text.add("# The channels, in kHz, for a working limit of {made.limit_khz} kHz\n")
+  text.add("# The channels, in kHz, for a working limit of {made.working_limit_khz} kHz\n")
   text.add("{row("UTC", "primary", "backup", "limit", "days")}\n")
   for hour, block in made.blocks {
     span = hours(hour, hour + 1)
-    limit = "{block.limit_khz}"
+    limit = "{block.hour_limit_khz}"
     text.add(row(span, channel(block.primary), channel(block.backup), limit, "{block.days}"))
     if block.check_in is some(word) { text.add(" {word.name}") }
     text.add(if block.is_doubtful { " doubtful\n" } else { "\n" })

@@ -77,7 +77,7 @@ test "any plan's history and channels can be read back from its file" (
     expect cells[0].starts_with(hour.zero_pad(2))
     expect Tenths.read(cells[1])?.units == made.blocks[hour].primary?.units
     expect Tenths.read(cells[2])?.units == made.blocks[hour].backup?.units
-    expect cells[3].to_int() == made.blocks[hour].limit_khz
+    expect cells[3].to_int() == made.blocks[hour].hour_limit_khz
     expect cells[4].to_int() == made.blocks[hour].days
     expect cells[5..].join(" ")
       == match (made.blocks[hour].check_in, made.blocks[hour].is_doubtful) {

@@ -45,7 +45,9 @@ pub fn Planner.consider(edit self, next: Sounding, now: Moment) -> Verdict {
   // could reflect, or cost the net a channel that's within its share of foF2.
   claim if result is :accepted {
     @current is some(made)
-      and next.fo_f2 * @net.working_percent_of_muf / 100 <= made.limit_khz <= next.fo_f2 * 10
+      and next.fo_f2 * @net.working_percent_of_muf / 100
+        <= made.working_limit_khz
+        <= next.fo_f2 * 10
   }
 
   // The E layer that later soundings are compared with is never above the F2 layer.
@@ -79,7 +81,7 @@ pub proof fn does_no_harm(planner: Planner, hour: Int) {
     every picked in [block.primary, block.backup] {
       if picked is some(khz) {
         planner.net.channels.any(channel => channel.khz == khz)
-          and khz.units <= made.limit_khz * 10 <= made.history.last.muf * 10
+          and khz.units <= made.working_limit_khz * 10 <= made.history.last.muf * 10
       }
     } and (block.backup is none or block.backup != block.primary)
   }
@@ -87,9 +89,10 @@ pub proof fn does_no_harm(planner: Planner, hour: Int) {
   // History can only lower an hour's limit, and a channel above that is never given without a mark.
   claim if planner.current is some(made) {
     block = made.blocks[hour]
-    block.limit_khz <= made.limit_khz
-      and (if block.backup is some(khz) { khz.units <= block.limit_khz * 10 })
-      and block.is_doubtful == (block.primary is some(top) and top.units > block.limit_khz * 10)
+    block.hour_limit_khz <= made.working_limit_khz
+      and (if block.backup is some(khz) { khz.units <= block.hour_limit_khz * 10 })
+      and block.is_doubtful
+        == (block.primary is some(top) and top.units > block.hour_limit_khz * 10)
   }
 }
 
@@ -110,7 +113,9 @@ pub proof fn keeps_check_ins(net: Config, known: History, hour: Int) {
   spec made = Plan.new(net, known)
   spec block = made.blocks[hour]
   claim every entry in net.channels {
-    if entry.scheduled and entry.is_licensed_at(hour) and entry.khz.units <= made.limit_khz * 10 {
+    if entry.scheduled
+        and entry.is_licensed_at(hour)
+        and entry.khz.units <= made.working_limit_khz * 10 {
       block.primary == entry.khz and block.check_in == :scheduled
     }
   }
@@ -140,7 +145,7 @@ pub proof fn schedule_costs_no_primary(net: Config, known: History, hour: Int) {
 
   spec made = Plan.new(net, known)
   claim if net.channels.any(
-    entry => entry.is_licensed_at(hour) and entry.khz.units <= made.limit_khz * 10
+    entry => entry.is_licensed_at(hour) and entry.khz.units <= made.working_limit_khz * 10
   ) {
     made.blocks[hour].primary is not none
   }
