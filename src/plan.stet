@@ -11,7 +11,7 @@ pub type CheckIn = scheduled | moved
 pub data Block {
   primary: Frequency?,
   backup: Frequency?,
-  hour_limit_khz: Int,        // an estimate, which is never above the working limit
+  hour_limit_khz: Int,        // never above the working limit
   days: Size,                 // the number of lows behind the hour's usual MUF
   is_doubtful: Bool,          // whether the primary is above the hour's limit
   check_in: CheckIn? = none,  // none if the hour has no scheduled channel
@@ -24,14 +24,17 @@ pub type Plan {
   pub readonly blocks: List<Block>,
 }
 
-// Whether the net may use this frequency in this hour. Its units are tenths of a kilohertz.
+// A frequency's units are tenths of a kilohertz. Claims use this, and the code has `fits`.
+pub spec fn is_within(khz: Frequency, limit_khz: Int) -> Bool { khz.units <= limit_khz * 10 }
+
+// Whether the net may use this frequency in this hour.
 pub spec fn is_usable(
   khz: Frequency,
   hour: time.Hour,
   channels: [Channel],
   limit_khz: Int,
 ) -> Bool {
-  khz.units <= limit_khz * 10
+  is_within(khz, limit_khz)
     and any channel in channels { channel.khz == khz and channel.is_licensed_at(hour) }
 }
 
@@ -42,7 +45,7 @@ pub spec fn is_best(block: Block, hour: time.Hour, channels: [Channel], limit_kh
       is_usable(backup, hour, channels, limit_khz) and block.primary is some(top) and backup < top
     })
     and every channel in channels {
-      if channel.khz.units <= limit_khz * 10 and channel.is_licensed_at(hour) {
+      if is_within(channel.khz, limit_khz) and channel.is_licensed_at(hour) {
         block.primary == channel.khz or (block.backup is some(second) and channel.khz <= second)
       }
     }
@@ -61,7 +64,7 @@ pub spec fn is_last_resort(
       is_usable(primary, hour, channels, working_limit_khz)
     })
     and every channel in channels {
-      if channel.khz.units <= working_limit_khz * 10 and channel.is_licensed_at(hour) {
+      if is_within(channel.khz, working_limit_khz) and channel.is_licensed_at(hour) {
         block.primary is some(lowest) and lowest <= channel.khz
       }
     }
@@ -70,13 +73,13 @@ pub spec fn is_last_resort(
 // The block has the published frequency, and the highest other one within its limit, if any.
 pub spec fn keeps_schedule(block: Block, hour: time.Hour, channels: [Channel]) -> Bool {
   block.is_doubtful
-      == (block.primary is some(primary) and primary.units > block.hour_limit_khz * 10)
+      == (block.primary is some(primary) and not is_within(primary, block.hour_limit_khz))
     and (if block.backup is some(backup) {
       is_usable(backup, hour, channels, block.hour_limit_khz) and block.primary != backup
     })
     and every channel in channels {
       (if channel.is_scheduled_at(hour) { block.primary == channel.khz })
-        and if channel.khz.units <= block.hour_limit_khz * 10 and channel.is_licensed_at(hour) {
+        and if is_within(channel.khz, block.hour_limit_khz) and channel.is_licensed_at(hour) {
           block.primary == channel.khz or (block.backup is some(best) and channel.khz <= best)
         }
     }
@@ -88,10 +91,10 @@ pub spec fn has_right_channels(
   channels: [Channel],
   working_limit_khz: Int,
 ) -> Bool {
-  if channels.any(each => each.khz.units <= working_limit_khz * 10 and each.is_scheduled_at(hour)) {
+  if channels.any(each => is_within(each.khz, working_limit_khz) and each.is_scheduled_at(hour)) {
     keeps_schedule(block, hour, channels)
   } else if channels.any(
-    each => each.khz.units <= block.hour_limit_khz * 10 and each.is_licensed_at(hour)
+    each => is_within(each.khz, block.hour_limit_khz) and each.is_licensed_at(hour)
   ) {
     is_best(block, hour, channels, block.hour_limit_khz) and not block.is_doubtful
   } else {
@@ -104,7 +107,7 @@ pub spec fn right_check_in(
   channels: [Channel],
   working_limit_khz: Int,
 ) -> CheckIn? {
-  if channels.any(each => each.khz.units <= working_limit_khz * 10 and each.is_scheduled_at(hour)) {
+  if channels.any(each => is_within(each.khz, working_limit_khz) and each.is_scheduled_at(hour)) {
     :scheduled
   } else if channels.any(each => each.is_scheduled_at(hour)) {
     :moved
@@ -182,44 +185,32 @@ fn choose(
   claim result.hour_limit_khz == hour_limit_khz and result.days == days
 
   usable = channels
-    .filter(channel => channel.is_licensed_at(hour) and channel.khz.units <= working_limit_khz * 10)
+    .filter(channel => channel.is_licensed_at(hour) and fits(channel.khz, working_limit_khz))
     .map(channel => channel.khz)
-  fitting = usable.filter(khz => khz.units <= hour_limit_khz * 10)
+  fitting = usable.filter(khz => fits(khz, hour_limit_khz))
   prove every khz in usable { is_usable(khz, hour, channels, working_limit_khz) }
   prove every khz in fitting { is_usable(khz, hour, channels, hour_limit_khz) }
   prove every channel in channels {
-    if channel.is_licensed_at(hour) and channel.khz.units <= hour_limit_khz * 10 {
+    if channel.is_licensed_at(hour) and is_within(channel.khz, hour_limit_khz) {
       fitting.has(channel.khz)
     }
   }
 
   // An estimate doesn't move a check-in, but the working limit does, since that was measured.
-  scheduled = config.scheduled_at(channels, hour)
-  if scheduled is some(published) and published.units <= working_limit_khz * 10 {
-    return Block {
-      primary: published,
-      backup: fitting.filter(khz => khz != published).max(),
-      hour_limit_khz,
-      days,
-      is_doubtful: published.units > hour_limit_khz * 10,
-      check_in: :scheduled,
-    }
-  }
+  published = config.scheduled_at(channels, hour)
+  is_kept = published is some(khz) and fits(khz, working_limit_khz)
 
-  check_in: CheckIn? = if scheduled is none { none } else { :moved }
-  primary = fitting.max() else {
-    // The hour's limit is only an estimate, so it mustn't leave the net with nothing to try.
-    lowest = usable.min()
-    return Block {
-      primary: lowest,
-      backup: none,
-      hour_limit_khz,
-      days,
-      is_doubtful: lowest is not none,
-      check_in,
-    }
+  // Nor may an estimate leave the net with nothing to try, so the last resort is the lowest
+  // channel.
+  primary = if is_kept { published } else { fitting.max() else usable.min() }
+  Block {
+    primary,
+    backup: fitting.filter(khz => khz != primary).max(),
+    hour_limit_khz,
+    days,
+    is_doubtful: primary is some(khz) and not fits(khz, hour_limit_khz),
+    check_in: if is_kept { :scheduled } else if published is not none { :moved } else { none },
   }
-
-  backup = fitting.filter(khz => khz < primary).max()
-  Block { primary, backup, hour_limit_khz, days, is_doubtful: false, check_in }
 }
+
+fn fits(khz: Frequency, limit_khz: Int) -> Bool { khz.units <= limit_khz * 10 }

@@ -74,6 +74,7 @@ pub fn Planner.consider(edit self, next: Sounding, now: Moment) -> Verdict {
 
 // The net is never sent to a frequency that it has no licence for, or that's above what the sounder
 // found the ionosphere to reflect. Nor is a backup ever the channel that has just failed.
+// The limit is compared without `plan.is_within` here, so that this checks that too.
 pub proof fn does_no_harm(planner: Planner, hour: Int) {
   require 0 <= hour < 24
   claim if planner.current is some(made) {
@@ -90,9 +91,9 @@ pub proof fn does_no_harm(planner: Planner, hour: Int) {
   claim if planner.current is some(made) {
     block = made.blocks[hour]
     block.hour_limit_khz <= made.working_limit_khz
-      and (if block.backup is some(khz) { khz.units <= block.hour_limit_khz * 10 })
+      and (if block.backup is some(khz) { plan.is_within(khz, block.hour_limit_khz) })
       and block.is_doubtful
-        == (block.primary is some(top) and top.units > block.hour_limit_khz * 10)
+        == (block.primary is some(top) and not plan.is_within(top, block.hour_limit_khz))
   }
 }
 
@@ -115,7 +116,7 @@ pub proof fn keeps_check_ins(net: Config, known: History, hour: Int) {
   claim every entry in net.channels {
     if entry.scheduled
         and entry.is_licensed_at(hour)
-        and entry.khz.units <= made.working_limit_khz * 10 {
+        and plan.is_within(entry.khz, made.working_limit_khz) {
       block.primary == entry.khz and block.check_in == :scheduled
     }
   }
@@ -145,7 +146,7 @@ pub proof fn schedule_costs_no_primary(net: Config, known: History, hour: Int) {
 
   spec made = Plan.new(net, known)
   claim if net.channels.any(
-    entry => entry.is_licensed_at(hour) and entry.khz.units <= made.working_limit_khz * 10
+    entry => entry.is_licensed_at(hour) and plan.is_within(entry.khz, made.working_limit_khz)
   ) {
     made.blocks[hour].primary is not none
   }
