@@ -1,4 +1,9 @@
 // The loop that watches the drop folder, and acts on each verdict.
+//
+// Every `claim` here is a promise to the user, and daemon/promises.stet spells out the longer ones.
+// An `invariant` is only a step that their proofs need, and daemon/proof_steps.stet has its terms.
+part daemon/promises, daemon/proof_steps
+
 import file_watch
 import io
 import logging
@@ -9,7 +14,7 @@ import ./arrival { Arrival }
 import ./config { Config }
 import ./drop_folder { DropFolder, Held }
 import ./patience { Patience }
-import ./plan
+import ./plan { Plan }
 import ./plan_file
 import ./plan_lock { PlanLock }
 import ./planner { Planner }
@@ -27,87 +32,20 @@ pub FolderGone is Shown {
 
 type Daemon { folder: DropFolder, lock: PlanLock, planner: Planner, patience: Patience }
 
-// Nothing has touched the planner since its last verdict.
-spec fn is_as_last_left(judge: Planner) -> Bool {
-  last Planner.consider(left, _, _) returned _ and identical(judge, left)
-}
-
-// The plan that was saved last is for the planner's last accepted sounding.
-spec fn is_saved(judge: Planner) -> Bool {
-  last plan_file.save(_, made) returned _ and judge.last_accepted() == made.history.last
-}
-
-// The file was held for the very sounding that the plan file now has.
-spec fn is_behind_the_plan(held: Held) -> Bool {
-  last plan_file.save(_, made) returned _
-    and drop_folder.held_for(held.file, made.history.last) is not none
-}
-
 // Runs until the task is canceled, or fails. It's always safe to run again.
 pub fn run(net: Config, folder: DropFolder, take lock: PlanLock) {
   spec plan_path = (old lock).plan_path
+  claim before Planner.consider(judge, _, now) { judge.net == net and last Clock.now returned now }
+  claim before Planner.consider(judge, _, _) { is_up_to_date(judge, plan_path) }
+  claim before Planner.consider(_, next, _) { was_read_once_held(next) }
   claim before plan_file.save(_, made) { plan.is_right(made, net) }
-  claim before Planner.consider(judge, _, _) { judge.net == net }
-
-  // A plan is for the sounding that has just been accepted, or at the start for the saved one.
   claim before plan_file.save(path, made) {
-    path == plan_path
-      and if Planner.consider called {
-        last Planner.consider(_, next, _) returned :accepted and made.history.last == next
-      } else {
-        last plan_file.load(plan_path) returned saved and saved == made.history
-      }
+    path == plan_path and is_the_latest_plan(made, plan_path)
   }
 
-  // It's the planner's own plan, so it has all that the planner remembers.
-  claim before plan_file.save(_, made) {
-    if Planner.consider called {
-      last Planner.consider(left, _, _) returned _ and left.history() == made.history
-    }
-  }
-
-  claim before plan_file.save_placeholder(_) {
-    last plan_file.load(plan_path) returned none and Planner.consider never called
-  }
-
-  // What's judged is what was read from the file once it was held.
-  claim before Planner.consider(_, next, _) {
-    last DropFolder.hold returned some(held) and held.file.contents == :whole(next)
-  }
-
-  // A file is filed under its own verdict, and a new sounding only once its plan is saved.
-  claim before DropFolder.keep(_, held, _) {
-    is_behind_the_plan(held)
-      or (last DropFolder.hold returned some(judged)
-        and judged == held
-        and last Planner.consider(_, next, _) returned verdict
-        and held.file.contents == :whole(next)
-        and (verdict is :repeat
-          or (verdict is :accepted
-            and last plan_file.save(_, made) returned _
-            and made.history.last == next)))
-  }
-
-  // Whatever has been added to it, and whichever run took it.
-  claim before DropFolder.set_aside(_, held, _, _) { not is_behind_the_plan(held) }
-
-  claim before DropFolder.set_aside(_, held, _, _) {
-    last DropFolder.hold returned some(judged)
-      and judged == held
-      and if held.file.contents is :whole(next) {
-        last Planner.consider(_, next, _) returned :rejected(_)
-      }
-  }
-
-  // The first sounding is compared with the saved one, and only a verdict changes that.
-  claim before Planner.consider(judge, _, now) {
-    last Clock.now returned now
-      and if Planner.consider called {
-        is_as_last_left(judge)
-      } else {
-        last plan_file.load(plan_path) returned saved and judge.history() == saved
-      }
-  }
+  claim before plan_file.save_placeholder(_) { has_nothing_to_plan(plan_path) }
+  claim before DropFolder.keep(_, held, _) { belongs_in_accepted(held) }
+  claim before DropFolder.set_aside(_, held, _, _) { belongs_in_rejected(held) }
 
   // The watch begins before the first listing, so that no file can arrive unseen between the two.
   var watch = file_watch.watch_tree_filtered(folder.top, [], is_ignored)
@@ -124,12 +62,7 @@ pub fn run(net: Config, folder: DropFolder, take lock: PlanLock) {
   // A change only wakes the loop, which then looks at the whole folder. So lost events do no harm.
   spec first = daemon.planner
   while not tasks.is_canceled() {
-    invariant if Planner.consider called {
-      is_as_last_left(daemon.planner)
-    } else {
-      identical(daemon.planner, first)
-    }
-
+    invariant is_changed_only_by_verdicts(daemon.planner, first)
     invariant if plan_file.save called {
       is_saved(daemon.planner)
     } else {
@@ -159,12 +92,7 @@ fn Daemon.handle_arrivals(edit self) -> NextStep {
   listing = @folder.arrivals()
   @patience.note_all(listing.due + listing.deferred, Clock.monotonic())
   for arrival in listing.due {
-    invariant if Planner.consider called {
-      is_as_last_left(@planner)
-    } else {
-      identical(@planner, old @planner)
-    }
-
+    invariant is_changed_only_by_verdicts(@planner, old @planner)
     invariant if plan_file.save called {
       is_saved(@planner)
     } else {
@@ -186,26 +114,8 @@ type NextStep =
   | list_soon   // the same, but that listing comes in a moment, since this one is in mid-line
 
 fn Daemon.handle(edit self, arrival: Arrival) -> NextStep {
-  // A file that has changed since the listing keeps its name, and so does one that may yet be
-  // finished.
   claim before DropFolder.hold(_, taken) {
-    taken == arrival
-      and last DropFolder.still_has(_, arrival, :verdict) returned true
-      and if arrival.may_be_unfinished() {
-        last Patience.has_waited_its_minute(_, arrival, _) returned true
-      }
-  }
-
-  // However whole a file looks, it isn't taken from a writer that has it open without a wait.
-  claim before DropFolder.hold(_, _) {
-    last DropFolder.is_known_to_be_open(_, arrival) returned false
-      or (not arrival.may_be_unfinished()
-        and last Patience.has_waited_its_minute(_, arrival, _) returned true)
-  }
-
-  // A writer may finish the file and close it after it was read, so it's checked for changes last.
-  claim before DropFolder.hold(_, _) {
-    after DropFolder.is_known_to_be_open(_, _) returned _ { DropFolder.still_has returned true }
+    taken == arrival and was_waited_for(arrival) and was_checked_last(arrival)
   }
 
   // A verdict is logged first, since no later run would log it once the file has moved.
@@ -244,18 +154,6 @@ fn Daemon.hold_and_file(edit self, arrival: Arrival) -> Bool {
 }
 
 fn Daemon.judge(edit self, held: Held, next: Sounding) -> Bool {
-  // The plan file is only written for a sounding that has just been accepted.
-  claim before plan_file.save(_, made) {
-    last Planner.consider returned :accepted and made.history.last == next
-  }
-
-  claim plan_file.save_placeholder never called
-
-  // A new sounding leaves the top of the folder only once its plan is saved.
-  claim before DropFolder.keep(_, _, _) {
-    plan_file.save returned _ or Planner.consider returned :repeat
-  }
-
   match @planner.consider(next, Clock.now()) {
     :accepted => {
       log_accepted(held.name(), next)
