@@ -5,30 +5,20 @@ Run it from the project's top, after `stet build`.
 """
 import concurrent.futures
 import contextlib
-import os
+import json
 import pathlib
-import subprocess
+import sys
 import tempfile
 import time
 
-PROGRAM = os.path.abspath(os.environ.get("PROGRAM", "tmp/main"))
-CONFIG = os.path.abspath("example/net.json")
+sys.path.insert(0, "test")
+import harness
+
+NET = json.loads(pathlib.Path("example/net.json").read_text())
 
 
 def sounding(clock, muf):
     return f"time 2026-10-07T{clock}:00Z\nfoE none\nfoF2 3.0\nMUF {muf}\n".encode()
-
-
-@contextlib.contextmanager
-def replanner(top):
-    options = ["--config", CONFIG, "--drop", "drop", "--plan-folder", ".", "--plan", "plan.txt"]
-    with (top / "log").open("w") as log:
-        program = subprocess.Popen([PROGRAM, *options], cwd=top, stderr=log)
-    try:
-        yield
-    finally:
-        program.terminate()
-    assert program.wait() == 0
 
 
 def expect_one_minute(top, count, meanwhile):
@@ -46,7 +36,7 @@ def expect_one_minute(top, count, meanwhile):
 
 
 def growing_file(top):
-    with (top / "drop/a.sounding").open("wb", buffering=0) as file, replanner(top):
+    with (top / "drop/a.sounding").open("wb", buffering=0) as file, harness.running(top):
         file.write(sounding("09:00", 9.0))
         unsent = [sounding("09:15", 5.0)]
 
@@ -63,7 +53,7 @@ def backlog(top):
         for clock, muf in [("09:00", 9.0), ("09:15", 9.0), ("09:30", 9.0), ("09:45", 5.0)]:
             file = files.enter_context((top / f"drop/{clock}.sounding").open("wb", buffering=0))
             file.write(sounding(clock, muf))
-        with replanner(top):
+        with harness.running(top):
             expect_one_minute(top, 4, lambda _: None)
 
 
@@ -72,7 +62,7 @@ def long_lines(top):
     for _ in range(20):
         (top / "drop/b.sounding").write_bytes(sounding("09:15", 5.0))
         (top / "drop/a.sounding").write_bytes(sounding("09:00", 9.0))
-        with (top / "drop/a.sounding").open("ab", buffering=0) as file, replanner(top):
+        with (top / "drop/a.sounding").open("ab", buffering=0) as file, harness.running(top):
             for _ in range(9000):
                 file.write(b"h" * 100 + b"\n")
                 time.sleep(0.0001)
@@ -82,7 +72,7 @@ def long_lines(top):
 def run(case):
     with tempfile.TemporaryDirectory() as folder:
         top = pathlib.Path(folder)
-        (top / "drop").mkdir()
+        harness.set_up(NET, top)
         began = time.monotonic()
         case(top)
         return f"{case.__name__}: {time.monotonic() - began:.1f} s"

@@ -4,15 +4,14 @@
 The backlog is a month long, or as many days as the first argument says.
 """
 import datetime
-import json
 import math
-import os
 import pathlib
 import random
 import statistics
-import subprocess
 import sys
 import time
+
+import harness
 
 RATE = 60
 CHANNELS = [1995, 3815, 3965, 5357, 7195, 7268, 10200, 14265]
@@ -20,13 +19,11 @@ SCHEDULE = {1: 3815, 5: 4450, 11: 7195, 12: 14265}  # each row's published chann
 
 days = int(sys.argv[1]) if len(sys.argv) > 1 else 30
 rng = random.Random(1)
-drop = pathlib.Path("drop")
-drop.mkdir()
 config = {"max_rate_khz_per_minute": RATE, "history_days": 14, "channels": [{"khz": khz} for khz in CHANNELS]}
 config["channels"] += [
     {"khz": khz, "from_hour": row, "to_hour": row + 1, "scheduled": True} for row, khz in SCHEDULE.items()
 ]
-pathlib.Path("net.json").write_text(json.dumps(config))
+drop = harness.set_up(config)
 
 expected = {"accepted": set(), "rejected": set()}
 last = None
@@ -61,17 +58,8 @@ for minute in range(0, days * 24 * 60, 15):
         lows[minute // 60] = min(muf, lows.get(minute // 60, muf))
 
 began = time.monotonic()
-with open("log", "w") as log:
-    options = ["--config", "net.json", "--drop", "drop", "--plan-folder", ".", "--plan", "plan.txt"]
-    program = subprocess.Popen([os.environ["PROGRAM"], *options], stderr=log)
-try:
-    while any(drop.glob("*.sounding")):
-        assert program.poll() is None, pathlib.Path("log").read_text()[-500:]
-        assert time.monotonic() - began < 10 * days, "the backlog took too long"
-        time.sleep(0.2)
-finally:
-    program.terminate()
-assert program.wait() == 0
+with harness.running() as program:
+    program.wait_until(lambda: not any(drop.glob("*.sounding")), seconds=10 * days)
 
 for verdict, names in expected.items():
     assert {path.name for path in drop.glob(f"{verdict}/*/*.sounding")} == names, verdict

@@ -5,29 +5,18 @@ A sounding that's replaced before the program takes it is gone. But each one tha
 filed under its verdict, and each one that's filed has to have been judged.
 """
 import datetime
-import json
 import os
 import pathlib
 import random
 import re
-import subprocess
 import sys
 import time
 
+import harness
+
 count = int(sys.argv[1]) if len(sys.argv) > 1 else 3000
 rng = random.Random(1)
-drop = pathlib.Path("drop")
-drop.mkdir()
-config = {"max_rate_khz_per_minute": 0, "channels": [{"khz": 3815}, {"khz": 5357}]}
-pathlib.Path("net.json").write_text(json.dumps(config))
-log = pathlib.Path("log")
-
-
-def wait_until(is_done):
-    deadline = time.monotonic() + 60
-    while not is_done():
-        assert program.poll() is None and time.monotonic() < deadline, log.read_text()[-500:]
-        time.sleep(0.05)
+drop = harness.set_up(harness.STEADY_NET)
 
 
 def send(number, fo_f2):
@@ -48,12 +37,9 @@ def values(pattern, label):
     return [re.search(rf"{label} (\S+)", path.read_text())[1] for path in drop.glob(pattern)]
 
 
-with log.open("w") as output:
-    options = ["--config", "net.json", "--drop", "drop", "--plan-folder", ".", "--plan", "plan.txt"]
-    program = subprocess.Popen([os.environ["PROGRAM"], *options], stderr=output)
-try:
+with harness.running() as program:
     send(0, "6")
-    wait_until(is_drained)
+    program.wait_until(is_drained)
 
     # Every fifth has a scaling error, with a foF2 that no other has.
     for number in range(1, count):
@@ -61,12 +47,9 @@ try:
         time.sleep(rng.uniform(0, 0.004))
 
     last = send(count, "6")
-    wait_until(is_drained)
-finally:
-    program.terminate()
-assert program.wait() == 0
+    program.wait_until(is_drained)
 
-accepted = re.findall(r'info: accepted file="latest.sounding" taken="(\S+)"', log.read_text())
+accepted = re.findall(r'info: accepted file="latest.sounding" taken="(\S+)"', program.log())
 filed = values("accepted/*/*", "time")
 assert sorted(filed) == accepted, {
     "filed but never judged": len(set(filed) - set(accepted)),
@@ -77,7 +60,7 @@ assert accepted[-1] == last and f"time {last}" in pathlib.Path("plan.txt").read_
 
 reasons = list(drop.glob("rejected/*/*.reason"))
 assert len(list(drop.glob("rejected/*/*"))) == 2 * len(reasons)
-assert len(reasons) == log.read_text().count("warn: rejected")
+assert len(reasons) == program.log().count("warn: rejected")
 for reason in reasons:
     khz = re.search(r"foF2 (\S+)", reason.with_suffix("").read_text())[1].replace(".", "")
     assert f"from 6000 to {khz} kHz" in reason.read_text(), reason
