@@ -79,7 +79,7 @@
 
 ### Where a file goes
 - A file is renamed to `.replanner-held.NUMBER.NAME` just before it's judged, where NUMBER begins
-  with 0 if it has no sounding. One that a crash leaves there takes its turn with the others.
+  with 0 if it isn't a whole sounding. One that a crash leaves there takes its turn with the others.
 - If such a file was whole when it was taken, and begins with the last accepted sounding, it goes to
   `accepted/` with no wait, whatever follows. So may a copy that's added to just as it's taken.
 - If a sounding is overwritten between its plan and its move, the file is judged again for its new

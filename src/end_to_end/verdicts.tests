@@ -38,6 +38,23 @@ test "each sounding is accepted or rejected as it arrives, and logged" with scen
   })
 }
 
+const example_files = embed "../../example/"
+
+test "the soundings in example/ give the plan and the reason that README.md shows" with scenarios {
+  with_example_net(() => {
+    process = start_watching()
+    for (name, contents) in example_files { write_file("drop/{name}", contents) }
+    wait(1s)
+    expect has(accepted, "0900") and has(accepted, "0930") and working_limit() == 8670
+    expect rows()[0] == "5330.5 3815 8670 0" and rows()[23] == "5330.5 3815 8670 0"
+    expect rows()[9] == "7195 5330.5 8670 0"
+    expect plan_text().ends_with("in MHz\n2026-10-07T09:00:00Z 9.800\n")
+    expect reason_for("0915")
+      == "its foF2 moved from 6425 to 12900 kHz in 900s, which is 432 kHz/min, and the limit is 100\n"
+    stop(process)
+  })
+}
+
 test "the net's own percentage and rate are the ones that are used" with scenarios {
   with_machine(() => {
     write_file("net.json", net_json.replace("100,", `10, "working_percent_of_muf": 70,`))
