@@ -109,6 +109,11 @@ fn Patience.note(edit self, file: Arrival, now: MonotonicTime) {
       }
   }
 
+  // A file in which no sounding could be read has at most the minute that it had.
+  claim if file.leading_sounding() is none and @sightings.get(file.name)?.found is some(noted) {
+    (old @last_seen(file))?.found == noted
+  }
+
   // No other file's minute is touched.
   claim every other: Text {
     if other != file.name { @sightings.get(other) == (old @sightings).get(other) }
